@@ -1,0 +1,57 @@
+// The figures that a component is depreciated by, and the charge that they give for one month.
+import time { YearMonth }
+import ./calendar { Period, period_count, period_of }
+import ./money { Amount, SignedAmount }
+
+pub type Method = straight_line | sum_of_years_digits | declining_150 | double_declining
+
+pub type Life = Int where 1 <= it <= period_count
+
+pub data Terms {
+  cost: Amount,
+  salvage: Amount = 0,
+  start: YearMonth,   // The first month that's charged.
+  life_months: Life,  // The whole life, counted from `start`.
+  method: Method,
+}
+
+// The first period after the component's life.
+pub fn Terms.end(self) -> Int { period_of(@start) + @life_months }
+
+// A charge depends only on where the component stands, and not on how it got there. So rounding
+// never builds up, and a schedule can be picked up in any month, under the same terms or new ones.
+pub fn Terms.charge(self, period: Period, book_value: SignedAmount) -> Amount {
+  if period < period_of(@start) or book_value <= @salvage { return 0 }
+
+  remaining: Amount = book_value - @salvage
+  months_left = @end() - period
+  if months_left <= 1 { return remaining }
+
+  even_share = share(remaining, 1, months_left)
+  match @method {
+    :straight_line => even_share
+    :sum_of_years_digits => share(remaining, digit(months_left), digit_total(months_left))
+    :declining_150 => @declining_charge(book_value, 150).clamp(even_share, remaining)
+    :double_declining => @declining_charge(book_value, 200).clamp(even_share, remaining)
+  }
+}
+
+// Applies a percentage of the straight-line rate to the book value.
+fn Terms.declining_charge(self, book_value: Amount, percent: Int) -> Amount {
+  share(book_value, percent, @life_months * 100)
+}
+
+// A month's weight is the number of years that are left, counting its own.
+fn digit(months_left: Life) -> Int { months_left.ceil_div(12) }
+
+// Adds up `digit` over all the months that are left.
+fn digit_total(months_left: Life) -> Int {
+  whole_years = months_left / 12
+  (whole_years + 1) * (6 * whole_years + months_left % 12)
+}
+
+fn share(amount: Amount, part: Int, whole: Int) -> Amount {
+  require 0 <= part <= whole, whole >= 1
+
+  amount.mul_div(part, whole, :half_up) else panic("a share is no more than its amount")
+}
