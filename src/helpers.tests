@@ -1,6 +1,9 @@
 // Short ways to write the inputs of a test.
 import time { YearMonth }
-import ./calendar { Period, period_of }
+import ./book { Asset, Book, Component, Posting }
+import ./calendar { Period, month_of, period_of }
+import ./money { Money, SignedAmount }
+import ./revision { Reworked }
 import ./terms { Terms }
 
 pub fn month(text: Str) -> YearMonth { YearMonth.read(text) else panic("that isn't a month") }
@@ -11,3 +14,18 @@ pub fn period(text: Str) -> Period { period_of(month(text)) }
 pub fn one_year() -> Terms {
   Terms { cost: 1200, start: month("2026-01"), life_months: 12, method: :straight_line }
 }
+
+// The same charge in each of the first months of 2026.
+pub fn postings(count: Int, amount: SignedAmount) -> List<Posting> {
+  List.filled_by(count, index => Posting { month: month_of(period("2026-01") + index), amount })
+}
+
+// A depot whose only component is a roof, with the first half of 2026 closed.
+pub fn depot(terms: Terms = one_year(), posted: List<Posting> = postings(6, 100)) -> Book {
+  Book {
+    closed_through: month("2026-06"),
+    assets: [Asset { id: "depot", components: [Component { id: "roof", terms, posted }] }],
+  }
+}
+
+pub fn charges(reworked: Reworked) -> List<Money> { reworked.schedule.map(row => row.charge) }

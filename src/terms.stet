@@ -2,6 +2,7 @@
 import time { YearMonth }
 import ./calendar { Period, period_count, period_of }
 import ./money { Amount, SignedAmount }
+import ./refusal { Problem }
 
 pub type Method = straight_line | sum_of_years_digits | declining_150 | double_declining
 
@@ -17,6 +18,11 @@ pub data Terms {
 
 // The first period after the component's life.
 pub fn Terms.end(self) -> Int { period_of(@start) + @life_months }
+
+pub fn Terms.validate(self) {
+  if @salvage > @cost { fail Problem.salvage_above_cost }
+  if @end() > period_count { fail Problem.past_the_calendar }
+}
 
 // A charge depends only on where the component stands, and not on how it got there. So rounding
 // never builds up, and a schedule can be picked up in any month, under the same terms or new ones.

@@ -1,0 +1,21 @@
+// What a bookkeeper supplies.
+import time { YearMonth }
+import ./money { SignedAmount }
+import ./terms { Terms }
+
+pub data Book {
+  closed_through: YearMonth,  // The last month whose charges are posted.
+  assets: List<Asset>,
+}
+
+pub data Asset { id: Text, components: List<Component> }
+
+pub data Component {
+  id: Text,
+  terms: Terms,  // As they were first recorded.
+  posted: List<Posting> = [],
+}
+
+// Depreciation that's in the ledger. A month may have several postings, and one posting may bring
+// forward the total of many months.
+pub data Posting { month: YearMonth, amount: SignedAmount }

@@ -1,0 +1,21 @@
+// Where a component stands at the start of a month.
+import ./calendar { Period, period_of }
+import ./money { Amount, Money }
+import ./terms { Terms }
+
+pub data Position {
+  terms: Terms,
+  depreciation: Money,  // All that's been charged so far.
+}
+
+pub fn Position.book_value(self) -> Money { @terms.cost - @depreciation }
+
+// What's left to depreciate.
+pub fn Position.remaining(self) -> Money { max(@book_value() - @terms.salvage, 0) }
+
+// Takes one month's charge, and returns it.
+pub fn Position.charge(edit self, period: Period) -> Amount {
+  charge = @terms.charge(period, @book_value())
+  @depreciation += charge
+  charge
+}

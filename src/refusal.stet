@@ -1,0 +1,25 @@
+// Why a book can't be revised.
+
+pub data Refusal { subject: Subject, problem: Problem }
+
+pub type Subject = book | asset(Text) | component(asset: Text, id: Text)
+
+pub table Problem      | message: Str {
+  duplicate_id         | "its id is used twice"
+  salvage_above_cost   | "the salvage value would be above the cost"
+  past_the_calendar    | "it runs past the year 9999"
+  posted_in_open_month | "a charge is posted in a month that isn't closed"
+  posted_too_much      | "the posted charges add up to more than the largest amount"
+}
+
+pub Refusal is Shown {
+  fn text(self) -> Text {
+    subject = match @subject {
+      :book => "the book"
+      :asset(id) => "asset {id}"
+      :component(asset, id) => "component {asset}/{id}"
+    }
+
+    "{subject}: {@problem.message}"
+  }
+}
