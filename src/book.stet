@@ -1,4 +1,5 @@
 // What a bookkeeper supplies.
+import json { Json }
 import time { YearMonth }
 import ./money { SignedAmount }
 import ./terms { Terms }
@@ -7,6 +8,8 @@ pub data Book {
   closed_through: YearMonth,  // The last month whose charges are posted.
   assets: List<Asset>,
 }
+
+pub Book is Json
 
 pub data Asset { id: Text, components: List<Component> }
 

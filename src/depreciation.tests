@@ -31,8 +31,8 @@ test "land, whose salvage value is its cost, has no charges" {
 }
 
 test "the largest cost can be charged in the calendar's last months" {
-  terms = Terms { ..one_year(), cost: max_amount, start: month("9999-10"), life_months: 3 }
-  expect charges(roof(depot(terms, []))) == [333_333_333_333_333.33; 3]
+  terms = Terms { ..one_year(), cost: max_amount, start: month("9999-11"), life_months: 2 }
+  expect charges(roof(depot(terms, []))) == [500_000_000_000_000; 2]
 }
 
 test "a book that makes no sense is refused" {

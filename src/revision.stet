@@ -1,4 +1,5 @@
 // What the library returns.
+import json { Json }
 import time { YearMonth }
 import ./money { Amount, Money }
 import ./terms { Terms }
@@ -7,6 +8,8 @@ pub data Revision {
   open_month: YearMonth,  // The first month in which anything can be booked.
   components: List<Reworked>,
 }
+
+pub Revision is Json
 
 pub data Reworked {
   asset: Text,
