@@ -1,22 +1,28 @@
 // One component's depreciation account, carried forward from its posted charges.
 import ./book { Component }
 import ./calendar { Period, month_of, period_count, period_of }
+import ./history { History }
 import ./money { Money, SignedAmount }
+import ./policy { Policy, Reason }
 import ./position { Position }
 import ./refusal { Problem }
-import ./revision { Reworked, Row }
+import ./revision { CatchUp, Cause, Decision, Reworked, Row }
 
 pub type Account {
   posted: Money,
-  position: Position,
-  now: Int,  // The first period that hasn't been charged.
+  history: History,
+  position: Position,  // What the ledger will show, once all that's below is booked.
+  now: Int,            // The first period that hasn't been charged.
+  decisions: List<Decision> = [],
+  catch_ups: List<CatchUp> = [],
   schedule: List<Row> = [],
 }
 
 pub fn Account.open(component: Component, open: Period) -> Account {
-  component.terms.validate()
+  history = History.new(component.terms)
   posted = posted_total(component, open)
-  Account { posted, position: Position { terms: component.terms, depreciation: posted }, now: open }
+  position = Position { terms: component.terms, depreciation: posted }
+  Account { posted, history, position, now: open }
 }
 
 fn posted_total(component: Component, open: Period) -> SignedAmount {
@@ -27,6 +33,26 @@ fn posted_total(component: Component, open: Period) -> SignedAmount {
   }
 
   total
+}
+
+// Posted charges that differ from those that were due are an error, though no event reports it.
+pub fn Account.review_postings(edit self, policy: Policy) {
+  misstatement = @history.replay(@now).depreciation - @position.depreciation
+  if misstatement == 0 { return }
+
+  reason = policy.judge_error(misstatement, @position.can_finish(@now))
+  @decide(:posted_charges, reason, misstatement)
+}
+
+fn Account.decide(edit self, cause: Cause, reason: Reason, misstatement: Money) {
+  month = month_of(@now)
+  @decisions.push(Decision { cause, month, treatment: reason.treatment, reason })
+  if reason.treatment is :future_only or misstatement == 0 { return }
+
+  charged = @position.depreciation
+  due = charged + misstatement
+  @catch_ups.push(CatchUp { cause, month, charged, due, amount: misstatement })
+  @position.depreciation = due
 }
 
 // Schedules the charges for the periods before `until`.
@@ -52,6 +78,8 @@ pub fn Account.finish(take self, asset: Str, component: Str) -> Reworked {
     posted: @posted,
     terms: @position.terms,
     final_book_value: @position.book_value(),
+    decisions: @decisions,
+    catch_ups: @catch_ups,
     schedule: @schedule,
   }
 }

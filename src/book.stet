@@ -2,10 +2,12 @@
 import json { Json }
 import time { YearMonth }
 import ./money { SignedAmount }
+import ./policy { Policy }
 import ./terms { Terms }
 
 pub data Book {
   closed_through: YearMonth,  // The last month whose charges are posted.
+  policy: Policy,
   assets: List<Asset>,
 }
 

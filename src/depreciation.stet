@@ -20,7 +20,9 @@ pub fn revise(book: Book) -> Revision {
     for component in asset.components {
       {
         if not component_ids.add(component.id) { fail Problem.duplicate_id }
-        components.push(Account.open(component, open).finish(asset.id, component.id))
+        var account = Account.open(component, open)
+        account.review_postings(book.policy)
+        components.push(account.finish(asset.id, component.id))
       } catch problem {
         fail Refusal { subject: :component(asset.id, component.id), problem }
       }

@@ -1,7 +1,7 @@
-import ./helpers { charges, depot, month, one_year, postings }
+import ./helpers { catch_ups, charges, depot, month, one_year, postings, reasons }
 import ./book { Posting }
-import ./money { max_amount }
-import ./revision { Row }
+import ./money { SignedAmount, max_amount }
+import ./revision { CatchUp, Row }
 import ./terms { Terms }
 
 fn roof(book: Book) -> Reworked { revise(book).components[0] }
@@ -71,4 +71,52 @@ test "an id can't be used twice" {
 
   book.assets[0].components += depot().assets[0].components
   expect revise(book) fails Refusal { subject: :component("depot", "roof"), problem: :duplicate_id }
+}
+
+// Posted charges
+
+fn brought_forward(amount: SignedAmount) -> List<Posting> {
+  [Posting { month: month("2026-06"), amount }]
+}
+
+test "correct postings need no decision" { expect reasons(roof(depot())).is_empty() }
+
+test "a month that was missed is caught up in the open month" {
+  reworked = roof(depot(posted: postings(5, 100)))
+  expect reasons(reworked) == [:material_error]
+  expect reworked.catch_ups == [
+    CatchUp {
+      cause: :posted_charges,
+      month: month("2026-07"),
+      charged: 500,
+      due: 600,
+      amount: 100,
+    },
+  ]
+  expect reworked.schedule == roof(depot()).schedule
+}
+
+test "an error is material from the threshold up, in either direction" {
+  expect catch_ups(roof(depot(posted: brought_forward(550)))) == [50]
+  expect catch_ups(roof(depot(posted: brought_forward(650)))) == [-50]
+  expect catch_ups(roof(depot(posted: brought_forward(550.01)))).is_empty()
+  expect catch_ups(roof(depot(posted: brought_forward(649.99)))).is_empty()
+}
+
+test "an immaterial error is spread over the remaining life" {
+  reworked = roof(depot(posted: postings(6, 95)))
+  expect reasons(reworked) == [:immaterial_error]
+  expect charges(reworked) == [105; 6]
+}
+
+test "a small error is caught up when no life is left" {
+  reworked = roof(depot(Terms { ..one_year(), life_months: 6 }, brought_forward(1199)))
+  expect reasons(reworked) == [:cannot_be_spread]
+  expect catch_ups(reworked) == [1] and reworked.schedule.is_empty()
+}
+
+test "a cent that was posted past the salvage value is taken back" {
+  reworked = roof(depot(Terms { ..one_year(), salvage: 1176 }, brought_forward(24.01)))
+  expect reasons(reworked) == [:cannot_be_spread]
+  expect catch_ups(reworked) == [-12.01] and reworked.final_book_value == 1176
 }

@@ -3,6 +3,7 @@ import time { YearMonth }
 import ./book { Asset, Book, Component, Posting }
 import ./calendar { Period, month_of, period_of }
 import ./money { Money, SignedAmount }
+import ./policy { Policy, Reason }
 import ./revision { Reworked }
 import ./terms { Terms }
 
@@ -24,8 +25,15 @@ pub fn postings(count: Int, amount: SignedAmount) -> List<Posting> {
 pub fn depot(terms: Terms = one_year(), posted: List<Posting> = postings(6, 100)) -> Book {
   Book {
     closed_through: month("2026-06"),
+    policy: Policy { materiality: 50 },
     assets: [Asset { id: "depot", components: [Component { id: "roof", terms, posted }] }],
   }
 }
 
 pub fn charges(reworked: Reworked) -> List<Money> { reworked.schedule.map(row => row.charge) }
+
+pub fn catch_ups(reworked: Reworked) -> List<Money> {
+  reworked.catch_ups.map(entry => entry.amount)
+}
+
+pub fn reasons(reworked: Reworked) -> List<Reason> { reworked.decisions.map(each => each.reason) }

@@ -4,7 +4,7 @@ import server/scenarios { CommandResult, run_command, start_command }
 import ./revision { Revision }
 
 const van = """
-  \{"closed_through": "2026-01",
+  \{"closed_through": "2026-01", "policy": \{"materiality": 50},
    "assets": [\{"id": "van", "components": [\{
      "id": "body",
      "terms": \{"cost": 300, "start": "2026-01", "life_months": 3, "method": "straight_line"},

@@ -13,6 +13,11 @@ pub fn Position.book_value(self) -> Money { @terms.cost - @depreciation }
 // What's left to depreciate.
 pub fn Position.remaining(self) -> Money { max(@book_value() - @terms.salvage, 0) }
 
+// Whether the charges from `period` to the end of the life can lead from here to the salvage value.
+pub fn Position.can_finish(self, period: Period) -> Bool {
+  period < @terms.end() and @terms.salvage <= @book_value() <= @terms.cost
+}
+
 // Takes one month's charge, and returns it.
 pub fn Position.charge(edit self, period: Period) -> Amount {
   charge = @terms.charge(period, @book_value())

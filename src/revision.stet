@@ -2,6 +2,7 @@
 import json { Json }
 import time { YearMonth }
 import ./money { Amount, Money }
+import ./policy { Reason, Treatment }
 import ./terms { Terms }
 
 pub data Revision {
@@ -15,10 +16,21 @@ pub data Reworked {
   asset: Text,
   component: Text,
   posted: Money,  // The total that was in the ledger already.
+  decisions: List<Decision>,
+  catch_ups: List<CatchUp>,
   schedule: List<Row>,
   terms: Terms,             // As they stand at the end of the schedule.
   final_book_value: Money,  // The cost, less all depreciation.
 }
+
+// What a decision or an entry is about.
+pub type Cause = posted_charges
+
+pub data Decision { cause: Cause, month: YearMonth, treatment: Treatment, reason: Reason }
+
+// An entry that brings the depreciation charged before `month` to what was due. A negative amount
+// takes charges back.
+pub data CatchUp { cause: Cause, month: YearMonth, charged: Money, due: Money, amount: Money }
 
 // A charge that's still to be posted, and the book value after it.
 pub data Row { month: YearMonth, charge: Amount, book_value: Money }

@@ -24,8 +24,8 @@ pub fn Terms.validate(self) {
   if @end() > period_count { fail Problem.past_the_calendar }
 }
 
-// A charge depends only on where the component stands, and not on how it got there. So rounding
-// never builds up, and a schedule can be picked up in any month, under the same terms or new ones.
+// A charge depends only on where the component stands, and not on how it got there. So later
+// months make up for rounding, and a schedule can be picked up in any month, under any terms.
 pub fn Terms.charge(self, period: Period, book_value: SignedAmount) -> Amount {
   if period < period_of(@start) or book_value <= @salvage { return 0 }
 
