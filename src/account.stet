@@ -1,5 +1,5 @@
 // One component's depreciation account, carried forward from its posted charges.
-import ./book { Component }
+import ./book { Component, Estimate, Event }
 import ./calendar { Period, month_of, period_count, period_of }
 import ./history { History }
 import ./money { Money, SignedAmount }
@@ -44,6 +44,21 @@ pub fn Account.review_postings(edit self, policy: Policy) {
   @decide(:posted_charges, reason, misstatement)
 }
 
+// Books an event in the current period.
+pub fn Account.apply(edit self, event: Event) {
+  match event.change {
+    :estimate(estimate) => @change_estimate(:event(event.id), estimate)
+  }
+}
+
+fn Account.change_estimate(edit self, cause: Cause, estimate: Estimate) {
+  terms = estimate.applied_to(@position.terms)
+  terms.validate()
+  @history.add_estimate(@now, estimate)
+  @position.terms = terms
+  @decide(cause, :changed_estimate, 0)
+}
+
 fn Account.decide(edit self, cause: Cause, reason: Reason, misstatement: Money) {
   month = month_of(@now)
   @decisions.push(Decision { cause, month, treatment: reason.treatment, reason })
@@ -56,7 +71,7 @@ fn Account.decide(edit self, cause: Cause, reason: Reason, misstatement: Money) 
 }
 
 // Schedules the charges for the periods before `until`.
-fn Account.advance(edit self, until: Int) {
+pub fn Account.advance(edit self, until: Int) {
   require @now <= until <= period_count
 
   for period in max(@now, period_of(@position.terms.start))..until {

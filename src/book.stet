@@ -1,14 +1,17 @@
 // What a bookkeeper supplies.
 import json { Json }
 import time { YearMonth }
-import ./money { SignedAmount }
+import ./calendar { Period, period_of }
+import ./money { Amount, SignedAmount }
 import ./policy { Policy }
-import ./terms { Terms }
+import ./refusal { Problem, Refusal }
+import ./terms { Life, Method, Terms }
 
 pub data Book {
   closed_through: YearMonth,  // The last month whose charges are posted.
   policy: Policy,
   assets: List<Asset>,
+  events: List<Event> = [],
 }
 
 pub Book is Json
@@ -24,3 +27,37 @@ pub data Component {
 // Depreciation that's in the ledger. A month may have several postings, and one posting may bring
 // forward the total of many months.
 pub data Posting { month: YearMonth, amount: SignedAmount }
+
+pub data Event {
+  id: Text,
+  asset: Text,
+  component: Text,
+  month: YearMonth,  // When it happened, or will happen.
+  change: Change,
+}
+
+pub type Change = estimate(Estimate)
+
+pub Change is Json { tag = :member("type") }
+
+// A changed expectation. A figure that's left out stays as it is.
+pub data Estimate { life_months: Life? = none, salvage: Amount? = none, method: Method? = none }
+  where life_months is not none or salvage is not none or method is not none,
+    "must change something"
+
+pub fn Estimate.applied_to(self, terms: Terms) -> Terms {
+  Terms {
+    ..terms,
+    life_months: @life_months else terms.life_months,
+    salvage: @salvage else terms.salvage,
+    method: @method else terms.method,
+  }
+}
+
+// Closed months stay closed, so an event that's reported late is booked in the open month. It's
+// booked at the start of its period, before that period's charge.
+pub fn Event.booking_period(self, open: Period) -> Period { max(period_of(@month), open) }
+
+pub fn Event.refusal(self, problem: Problem) -> Refusal {
+  Refusal { subject: :event(@id), problem }
+}

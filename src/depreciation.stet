@@ -3,31 +3,32 @@
 import ./account { Account }
 import ./book { Book }
 import ./calendar { Period, month_of, period_of }
-import ./refusal { Problem, Refusal }
+import ./policy { Policy }
+import ./refusal { Refusal }
+import ./register { Record }
 import ./revision { Revision, Reworked }
 
+// Fails with a Refusal if any part of the book makes no sense.
 pub fn revise(book: Book) -> Revision {
   open = Period.of(period_of(book.closed_through) + 1)
     else fail Refusal { subject: :book, problem: :past_the_calendar }
 
-  var components = List<Reworked>(), asset_ids = Set<Text>()
-  for asset in book.assets {
-    if not asset_ids.add(asset.id) {
-      fail Refusal { subject: :asset(asset.id), problem: :duplicate_id }
-    }
+  var components = List<Reworked>()
+  for record in register.records(book, open) { components.push(rework(record, book.policy, open)) }
+  Revision { open_month: month_of(open), components }
+}
 
-    var component_ids = Set<Text>()
-    for component in asset.components {
-      {
-        if not component_ids.add(component.id) { fail Problem.duplicate_id }
-        var account = Account.open(component, open)
-        account.review_postings(book.policy)
-        components.push(account.finish(asset.id, component.id))
-      } catch problem {
-        fail Refusal { subject: :component(asset.id, component.id), problem }
-      }
-    }
+// Each component is reworked alone, so nothing that happens to one can affect another.
+fn rework(record: Record, policy: Policy, open: Period) -> Reworked {
+  var account = Account.open(record.component, open) catch problem {
+    fail Refusal { subject: :component(record.asset, record.component.id), problem }
   }
 
-  Revision { open_month: month_of(open), components }
+  account.review_postings(policy)
+  for event in record.events {
+    account.advance(event.booking_period(open))
+    account.apply(event) catch problem { fail event.refusal(problem) }
+  }
+
+  account.finish(record.asset, record.component.id)
 }

@@ -1,10 +1,8 @@
-import ./helpers { catch_ups, charges, depot, month, one_year, postings, reasons }
-import ./book { Posting }
-import ./money { SignedAmount, max_amount }
+import ./helpers { and_then, catch_ups, charges, depot, month, one_year, postings, reasons, roof }
+import ./book { Change, Estimate, Posting }
+import ./money { Amount, SignedAmount, max_amount }
 import ./revision { CatchUp, Row }
-import ./terms { Terms }
-
-fn roof(book: Book) -> Reworked { revise(book).components[0] }
+import ./terms { Life, Terms }
 
 // Schedules
 
@@ -119,4 +117,83 @@ test "a cent that was posted past the salvage value is taken back" {
   reworked = roof(depot(Terms { ..one_year(), salvage: 1176 }, brought_forward(24.01)))
   expect reasons(reworked) == [:cannot_be_spread]
   expect catch_ups(reworked) == [-12.01] and reworked.final_book_value == 1176
+}
+
+// Estimates
+
+fn new_life(months: Life) -> Change { :estimate(Estimate { life_months: months }) }
+
+fn new_salvage(salvage: Amount) -> Change { :estimate(Estimate { salvage }) }
+
+test "a longer life spreads what's left over the months that are left" {
+  reworked = roof(and_then(depot(), "2026-07", new_life(18)))
+  expect reasons(reworked) == [:changed_estimate] and reworked.catch_ups.is_empty()
+  expect charges(reworked) == [50; 12]
+}
+
+test "an estimate for a later month leaves the months before it alone" {
+  expect charges(roof(and_then(depot(), "2026-10", new_salvage(150))))
+    == [100, 100, 100, 50, 50, 50]
+}
+
+test "an estimate that's dated in a closed month starts in the open one" {
+  expect roof(and_then(depot(), "2026-02", new_life(18)))
+    == roof(and_then(depot(), "2026-07", new_life(18)))
+}
+
+test "a new method is an estimate" {
+  reworked = roof(and_then(depot(), "2026-07", :estimate(Estimate {
+    method: :double_declining,
+    life_months: 10,
+  })))
+
+  expect reworked.terms.method == :double_declining and charges(reworked) == [150; 4]
+}
+
+test "if the new life is already over, what's left is charged at once" {
+  expect roof(and_then(depot(), "2026-08", new_life(3))).schedule[1..]
+    == [Row { month: month("2026-08"), charge: 500, book_value: 0 }]
+}
+
+test "a salvage value above the book value stops the charges, and takes none back" {
+  book = and_then(depot(), "2026-07", new_salvage(900))
+  expect roof(book).schedule.is_empty() and roof(book).catch_ups.is_empty()
+  expect roof(book).final_book_value == 600
+  expect charges(roof(and_then(book, "2026-11", new_salvage(100)))) == [250, 250]
+}
+
+test "an error in the postings is kept apart from an estimate" {
+  reworked = roof(and_then(depot(posted: postings(5, 100)), "2026-07", new_life(18)))
+  expect reasons(reworked) == [:material_error, :changed_estimate]
+  expect catch_ups(reworked) == [100] and charges(reworked) == [50; 12]
+}
+
+test "events go by their months, and then by their places in the list" {
+  later_first = and_then(and_then(depot(), "2026-05", new_life(9)), "2026-04", new_life(18))
+  expect roof(later_first).terms.life_months == 9
+  tied = and_then(and_then(depot(), "2026-07", new_life(9)), "2026-07", new_life(18))
+  expect roof(tied).terms.life_months == 18
+}
+
+test "an event that makes no sense is refused" {
+  expect revise(and_then(depot(), "2026-07", new_salvage(1200.01))) fails Refusal {
+    subject: :event("E1"),
+    problem: :salvage_above_cost,
+  }
+
+  expect revise(and_then(depot(), "2026-07", new_life(100_000))) fails Refusal {
+    subject: :event("E1"),
+    problem: :past_the_calendar,
+  }
+
+  var book = and_then(depot(), "2026-07", new_life(18))
+  expect revise(Book { ..book, events: book.events + book.events }) fails Refusal {
+    subject: :event("E1"),
+    problem: :duplicate_id,
+  }
+
+  book.events[0].component = "door"
+  expect revise(book) fails Refusal { problem: :unknown_component, .. }
+  book.events[0].asset = "shop"
+  expect revise(book) fails Refusal { problem: :unknown_asset, .. }
 }

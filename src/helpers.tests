@@ -1,7 +1,8 @@
 // Short ways to write the inputs of a test.
 import time { YearMonth }
-import ./book { Asset, Book, Component, Posting }
+import ./book { Asset, Book, Change, Component, Event, Posting }
 import ./calendar { Period, month_of, period_of }
+import ./depreciation
 import ./money { Money, SignedAmount }
 import ./policy { Policy, Reason }
 import ./revision { Reworked }
@@ -29,6 +30,15 @@ pub fn depot(terms: Terms = one_year(), posted: List<Posting> = postings(6, 100)
     assets: [Asset { id: "depot", components: [Component { id: "roof", terms, posted }] }],
   }
 }
+
+// Adds an event about the roof. Events are named E1, E2 and so on.
+pub fn and_then(take book: Book, when: Str, change: Change) -> Book {
+  id = "E{book.events.size + 1}"
+  book.events.push(Event { id, asset: "depot", component: "roof", month: month(when), change })
+  book
+}
+
+pub fn roof(book: Book) -> Reworked { depreciation.revise(book).components[0] }
 
 pub fn charges(reworked: Reworked) -> List<Money> { reworked.schedule.map(row => row.charge) }
 

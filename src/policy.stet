@@ -8,6 +8,7 @@ pub data Policy {
 pub type Treatment = corrects_history | future_only
 
 pub table Reason   | treatment: Treatment | explanation: Str {
+  changed_estimate | :future_only         | "it's a changed estimate"
   material_error   | :corrects_history    | "the error is material"
   immaterial_error | :future_only         | "the error is immaterial"
   cannot_be_spread | :corrects_history    | "the remaining life can't absorb it"

@@ -2,10 +2,12 @@
 
 pub data Refusal { subject: Subject, problem: Problem }
 
-pub type Subject = book | asset(Text) | component(asset: Text, id: Text)
+pub type Subject = book | asset(Text) | component(asset: Text, id: Text) | event(Text)
 
 pub table Problem      | message: Str {
   duplicate_id         | "its id is used twice"
+  unknown_asset        | "there's no such asset"
+  unknown_component    | "the asset has no such component at that time"
   salvage_above_cost   | "the salvage value would be above the cost"
   past_the_calendar    | "it runs past the year 9999"
   posted_in_open_month | "a charge is posted in a month that isn't closed"
@@ -18,6 +20,7 @@ pub Refusal is Shown {
       :book => "the book"
       :asset(id) => "asset {id}"
       :component(asset, id) => "component {asset}/{id}"
+      :event(id) => "event {id}"
     }
 
     "{subject}: {@problem.message}"

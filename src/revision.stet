@@ -24,7 +24,7 @@ pub data Reworked {
 }
 
 // What a decision or an entry is about.
-pub type Cause = posted_charges
+pub type Cause = posted_charges | event(Text)
 
 pub data Decision { cause: Cause, month: YearMonth, treatment: Treatment, reason: Reason }
 
