@@ -1,5 +1,5 @@
 // One component's depreciation account, carried forward from its posted charges.
-import ./book { Component, Estimate, Event }
+import ./book { Component, Correction, Estimate, Event }
 import ./calendar { Period, month_of, period_count, period_of }
 import ./history { History }
 import ./money { Money, SignedAmount }
@@ -37,7 +37,7 @@ fn posted_total(component: Component, open: Period) -> SignedAmount {
 
 // Posted charges that differ from those that were due are an error, though no event reports it.
 pub fn Account.review_postings(edit self, policy: Policy) {
-  misstatement = @history.replay(@now).depreciation - @position.depreciation
+  misstatement = @restate()
   if misstatement == 0 { return }
 
   reason = policy.judge_error(misstatement, @position.can_finish(@now))
@@ -45,9 +45,11 @@ pub fn Account.review_postings(edit self, policy: Policy) {
 }
 
 // Books an event in the current period.
-pub fn Account.apply(edit self, event: Event) {
+pub fn Account.apply(edit self, event: Event, policy: Policy) {
+  cause = Cause.event(event.id)
   match event.change {
-    :estimate(estimate) => @change_estimate(:event(event.id), estimate)
+    :estimate(estimate) => @change_estimate(cause, estimate)
+    :correction(correction) => @correct(cause, correction, policy)
   }
 }
 
@@ -57,6 +59,21 @@ fn Account.change_estimate(edit self, cause: Cause, estimate: Estimate) {
   @history.add_estimate(@now, estimate)
   @position.terms = terms
   @decide(cause, :changed_estimate, 0)
+}
+
+fn Account.correct(edit self, cause: Cause, correction: Correction, policy: Policy) {
+  @history.correct(correction)
+  misstatement = @restate()
+  @decide(cause, policy.judge_error(misstatement, @position.can_finish(@now)), misstatement)
+}
+
+// Takes up the terms that the history now gives. Returns the depreciation that's due so far, less
+// what's been charged.
+fn Account.restate(edit self) -> Money {
+  due = @history.replay(@now)
+  due.terms.validate()
+  @position.terms = due.terms
+  due.depreciation - @position.depreciation
 }
 
 fn Account.decide(edit self, cause: Cause, reason: Reason, misstatement: Money) {

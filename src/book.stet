@@ -36,7 +36,7 @@ pub data Event {
   change: Change,
 }
 
-pub type Change = estimate(Estimate)
+pub type Change = estimate(Estimate) | correction(Correction)
 
 pub Change is Json { tag = :member("type") }
 
@@ -50,6 +50,30 @@ pub fn Estimate.applied_to(self, terms: Terms) -> Terms {
     ..terms,
     life_months: @life_months else terms.life_months,
     salvage: @salvage else terms.salvage,
+    method: @method else terms.method,
+  }
+}
+
+// What the component's terms should have said from the first. Later estimates still stand.
+pub data Correction {
+  cost: Amount? = none,
+  salvage: Amount? = none,
+  start: YearMonth? = none,
+  life_months: Life? = none,
+  method: Method? = none,
+}
+  where cost is not none
+      or salvage is not none
+      or start is not none
+      or life_months is not none
+      or method is not none, "must change something"
+
+pub fn Correction.applied_to(self, terms: Terms) -> Terms {
+  Terms {
+    cost: @cost else terms.cost,
+    salvage: @salvage else terms.salvage,
+    start: @start else terms.start,
+    life_months: @life_months else terms.life_months,
     method: @method else terms.method,
   }
 }

@@ -4,7 +4,7 @@ import ./account { Account }
 import ./book { Book }
 import ./calendar { Period, month_of, period_of }
 import ./policy { Policy }
-import ./refusal { Refusal }
+import ./refusal { Refusal, Subject }
 import ./register { Record }
 import ./revision { Revision, Reworked }
 
@@ -20,14 +20,15 @@ pub fn revise(book: Book) -> Revision {
 
 // Each component is reworked alone, so nothing that happens to one can affect another.
 fn rework(record: Record, policy: Policy, open: Period) -> Reworked {
+  subject = Subject.component(record.asset, record.component.id)
   var account = Account.open(record.component, open) catch problem {
-    fail Refusal { subject: :component(record.asset, record.component.id), problem }
+    fail Refusal { subject, problem }
   }
 
-  account.review_postings(policy)
+  account.review_postings(policy) catch problem { fail Refusal { subject, problem } }
   for event in record.events {
     account.advance(event.booking_period(open))
-    account.apply(event) catch problem { fail event.refusal(problem) }
+    account.apply(event, policy) catch problem { fail event.refusal(problem) }
   }
 
   account.finish(record.asset, record.component.id)

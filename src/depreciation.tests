@@ -1,5 +1,5 @@
 import ./helpers { and_then, catch_ups, charges, depot, month, one_year, postings, reasons, roof }
-import ./book { Change, Estimate, Posting }
+import ./book { Change, Correction, Estimate, Posting }
 import ./money { Amount, SignedAmount, max_amount }
 import ./revision { CatchUp, Row }
 import ./terms { Life, Terms }
@@ -196,4 +196,55 @@ test "an event that makes no sense is refused" {
   expect revise(book) fails Refusal { problem: :unknown_component, .. }
   book.events[0].asset = "shop"
   expect revise(book) fails Refusal { problem: :unknown_asset, .. }
+}
+
+// Corrections
+
+fn true_cost(cost: Amount) -> Change { :correction(Correction { cost }) }
+
+test "a corrected cost is caught up, and the schedule is the one that it would have been" {
+  reworked = roof(and_then(depot(), "2026-07", true_cost(1800)))
+  expect reworked.catch_ups == [
+    CatchUp { cause: :event("E1"), month: month("2026-07"), charged: 600, due: 900, amount: 300 },
+  ]
+  expect reworked.schedule
+    == roof(depot(Terms { ..one_year(), cost: 1800 }, postings(6, 150))).schedule
+}
+
+test "the same life is caught up as an error, though it wouldn't be as an estimate" {
+  reworked = roof(and_then(depot(), "2026-07", :correction(Correction { life_months: 24 })))
+  expect catch_ups(reworked) == [-300] and charges(reworked) == [50; 18]
+}
+
+test "a start can be corrected either way" {
+  earlier = roof(and_then(depot(), "2026-07", :correction(Correction { start: month("2025-11") })))
+  expect catch_ups(earlier) == [200] and charges(earlier) == [100; 4]
+  later = roof(and_then(depot(), "2026-07", :correction(Correction { start: month("2026-09") })))
+  expect catch_ups(later) == [-600] and later.schedule[0].month == month("2026-09")
+}
+
+test "small errors are spread until together they're material" {
+  book = and_then(depot(), "2026-07", true_cost(1260))
+  expect reasons(roof(book)) == [:immaterial_error] and charges(roof(book)) == [110; 6]
+  expect catch_ups(roof(and_then(book, "2026-07", true_cost(1320)))) == [60]
+}
+
+test "a correction uses each month's own estimate, and not hindsight" {
+  reworked = roof(and_then(and_then(depot(), "2026-07", new_life(18)), "2026-09", true_cost(2400)))
+
+  // Six months of 200 and two of 100 were due, and half of that was charged.
+  expect catch_ups(reworked) == [700]
+  expect charges(reworked)[..2] == [50, 50] and charges(reworked)[2..] == [100; 10]
+}
+
+test "a correction after the end of the life has only a catch-up" {
+  reworked = roof(and_then(depot(), "2027-05", true_cost(1201)))
+  expect reasons(reworked) == [:cannot_be_spread] and catch_ups(reworked) == [1]
+  expect charges(reworked) == [100; 6]
+}
+
+test "a cost can't be corrected to less than the salvage value" {
+  expect revise(
+    and_then(and_then(depot(), "2026-07", new_salvage(300)), "2026-08", true_cost(299))
+  ) fails Refusal { subject: :event("E2"), problem: :salvage_above_cost }
 }

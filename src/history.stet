@@ -1,5 +1,5 @@
 // A component's past as it should have been, whatever was posted.
-import ./book { Estimate }
+import ./book { Correction, Estimate }
 import ./calendar { Period, period_of }
 import ./position { Position }
 import ./terms { Terms }
@@ -19,6 +19,10 @@ pub fn History.new(original: Terms) -> History {
 
 pub fn History.add_estimate(edit self, from: Period, estimate: Estimate) {
   @changes.push(Step { from, estimate })
+}
+
+pub fn History.correct(edit self, correction: Correction) {
+  @original = correction.applied_to(@original)
 }
 
 // Where the component would stand if every period before `until` had been charged correctly. The
