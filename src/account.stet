@@ -2,8 +2,8 @@
 import ./book { Component, Correction, Estimate, Event }
 import ./calendar { Period, month_of, period_count, period_of }
 import ./history { History }
-import ./money { Money, SignedAmount }
-import ./policy { Policy, Reason }
+import ./money { Amount, Money, SignedAmount }
+import ./policy { Policy, Reason, spread_if_possible }
 import ./position { Position }
 import ./refusal { Problem }
 import ./revision { CatchUp, Cause, Decision, Reworked, Row }
@@ -50,6 +50,7 @@ pub fn Account.apply(edit self, event: Event, policy: Policy) {
   match event.change {
     :estimate(estimate) => @change_estimate(cause, estimate)
     :correction(correction) => @correct(cause, correction, policy)
+    :supplier_credit(credit) => @credit(cause, credit.amount, period_of(event.month), policy)
   }
 }
 
@@ -65,6 +66,21 @@ fn Account.correct(edit self, cause: Cause, correction: Correction, policy: Poli
   @history.correct(correction)
   misstatement = @restate()
   @decide(cause, policy.judge_error(misstatement, @position.can_finish(@now)), misstatement)
+}
+
+fn Account.credit(edit self, cause: Cause, amount: Amount, dated: Period, policy: Policy) {
+  is_error = policy.is_credit_an_error(dated - period_of(@position.terms.start))
+  if is_error { @history.backdate_credit(amount) } else { @history.add_credit(@now, amount) }
+
+  misstatement = @restate()
+  can_spread = @position.can_finish(@now)
+  reason = if is_error {
+    policy.judge_error(misstatement, can_spread)
+  } else {
+    spread_if_possible(:credit_for_future, misstatement, can_spread)
+  }
+
+  @decide(cause, reason, misstatement)
 }
 
 // Takes up the terms that the history now gives. Returns the depreciation that's due so far, less

@@ -36,7 +36,7 @@ pub data Event {
   change: Change,
 }
 
-pub type Change = estimate(Estimate) | correction(Correction)
+pub type Change = estimate(Estimate) | correction(Correction) | supplier_credit(Credit)
 
 pub Change is Json { tag = :member("type") }
 
@@ -54,7 +54,8 @@ pub fn Estimate.applied_to(self, terms: Terms) -> Terms {
   }
 }
 
-// What the component's terms should have said from the first. Later estimates still stand.
+// What the component's terms should have said from the first. Later estimates and credits still
+// stand.
 pub data Correction {
   cost: Amount? = none,
   salvage: Amount? = none,
@@ -77,6 +78,9 @@ pub fn Correction.applied_to(self, terms: Terms) -> Terms {
     method: @method else terms.method,
   }
 }
+
+// A refund or a discount, which lowers the cost.
+pub data Credit { amount: Amount }
 
 // Closed months stay closed, so an event that's reported late is booked in the open month. It's
 // booked at the start of its period, before that period's charge.

@@ -1,5 +1,5 @@
 import ./helpers { and_then, catch_ups, charges, depot, month, one_year, postings, reasons, roof }
-import ./book { Change, Correction, Estimate, Posting }
+import ./book { Change, Correction, Credit, Estimate, Posting }
 import ./money { Amount, SignedAmount, max_amount }
 import ./revision { CatchUp, Row }
 import ./terms { Life, Terms }
@@ -246,5 +246,62 @@ test "a correction after the end of the life has only a catch-up" {
 test "a cost can't be corrected to less than the salvage value" {
   expect revise(
     and_then(and_then(depot(), "2026-07", new_salvage(300)), "2026-08", true_cost(299))
+  ) fails Refusal { subject: :event("E2"), problem: :salvage_above_cost }
+}
+
+// Supplier credits
+
+fn credit(amount: Amount) -> Change { :supplier_credit(Credit { amount }) }
+
+test "the policy decides whether a credit corrects history" {
+  var book = and_then(depot(), "2026-07", credit(240))
+  book.policy.supplier_credits = :correct_history
+  expect reasons(roof(book)) == [:material_error]
+  expect catch_ups(roof(book)) == [-120] and charges(roof(book)) == [80; 6]
+
+  book.policy.supplier_credits = :future_only
+  expect reasons(roof(book)) == [:credit_for_future]
+  expect catch_ups(roof(book)).is_empty() and charges(roof(book)) == [60; 6]
+}
+
+test "a window of eight months ends with the eighth" {
+  expect reasons(roof(and_then(depot(), "2026-08", credit(240)))) == [:material_error]
+  expect reasons(roof(and_then(depot(), "2026-09", credit(240)))) == [:credit_for_future]
+}
+
+test "the window goes by a credit's date, and not by when it's booked" {
+  var book = and_then(depot(), "2026-02", credit(240))
+  book.policy.supplier_credits = :correct_within_months(3)
+  expect catch_ups(roof(book)) == [-120]
+}
+
+test "a small credit is spread even inside the window" {
+  expect reasons(roof(and_then(depot(), "2026-07", credit(60)))) == [:immaterial_error]
+}
+
+test "a credit for the future takes back only what the future can't absorb" {
+  expect catch_ups(roof(and_then(depot(), "2026-11", credit(200)))).is_empty()
+  reworked = roof(and_then(depot(), "2026-11", credit(230)))
+  expect reasons(reworked) == [:cannot_be_spread] and catch_ups(reworked) == [-30]
+  expect charges(reworked) == [100; 4] and reworked.final_book_value == 0
+}
+
+test "a correction that leaves no room for an earlier credit doesn't pass the salvage value" {
+  reworked = roof(and_then(and_then(depot(), "2026-11", credit(200)), "2026-12", true_cost(600)))
+  expect catch_ups(reworked) == [-600]
+  expect reworked.terms.cost == 400 and reworked.final_book_value == 0
+}
+
+test "credits can't be more than the cost, or leave less than the salvage value" {
+  expect revise(and_then(depot(), "2026-07", credit(1200.01))) fails Refusal {
+    subject: :event("E1"),
+    problem: :credits_above_cost,
+  }
+
+  expect revise(
+    and_then(and_then(depot(), "2026-07", credit(500)), "2026-08", true_cost(499))
+  ) fails Refusal { subject: :event("E2"), problem: :credits_above_cost }
+  expect revise(
+    and_then(and_then(depot(), "2026-07", new_salvage(1)), "2026-08", credit(1200))
   ) fails Refusal { subject: :event("E2"), problem: :salvage_above_cost }
 }

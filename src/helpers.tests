@@ -26,7 +26,7 @@ pub fn postings(count: Int, amount: SignedAmount) -> List<Posting> {
 pub fn depot(terms: Terms = one_year(), posted: List<Posting> = postings(6, 100)) -> Book {
   Book {
     closed_through: month("2026-06"),
-    policy: Policy { materiality: 50 },
+    policy: Policy { materiality: 50, supplier_credits: :correct_within_months(8) },
     assets: [Asset { id: "depot", components: [Component { id: "roof", terms, posted }] }],
   }
 }

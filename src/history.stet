@@ -1,6 +1,7 @@
 // A component's past as it should have been, whatever was posted.
 import ./book { Correction, Estimate }
 import ./calendar { Period, period_of }
+import ./money { Amount }
 import ./position { Position }
 import ./terms { Terms }
 
@@ -10,7 +11,8 @@ pub type History {
 }
 
 // A change that holds from one period on.
-type Step { from: Period, estimate: Estimate }
+type Step { from: Period, change: StepChange }
+type StepChange = estimate(Estimate) | credit(Amount)
 
 pub fn History.new(original: Terms) -> History {
   original.validate()
@@ -18,7 +20,16 @@ pub fn History.new(original: Terms) -> History {
 }
 
 pub fn History.add_estimate(edit self, from: Period, estimate: Estimate) {
-  @changes.push(Step { from, estimate })
+  @changes.push(Step { from, change: :estimate(estimate) })
+}
+
+pub fn History.add_credit(edit self, from: Period, amount: Amount) {
+  @changes.push(Step { from, change: :credit(amount) })
+}
+
+// Treats a credit as if it had come off the first invoice.
+pub fn History.backdate_credit(edit self, amount: Amount) {
+  @changes.insert(0, Step { from: 0, change: :credit(amount) })
 }
 
 pub fn History.correct(edit self, correction: Correction) {
@@ -32,7 +43,10 @@ pub fn History.replay(self, until: Period) -> Position {
   for step in @changes {
     charge_between(edit position, now, min(step.from, until))
     now = step.from
-    position.terms = step.estimate.applied_to(position.terms)
+    match step.change {
+      :estimate(estimate) => position.terms = estimate.applied_to(position.terms)
+      :credit(amount) => position.credit(amount)
+    }
   }
 
   charge_between(edit position, now, until)

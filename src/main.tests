@@ -4,7 +4,8 @@ import server/scenarios { CommandResult, run_command, start_command }
 import ./revision { Revision }
 
 const van = """
-  \{"closed_through": "2026-01", "policy": \{"materiality": 50},
+  \{"closed_through": "2026-01",
+   "policy": \{"materiality": 50, "supplier_credits": \{"correct_within_months": 12}},
    "assets": [\{"id": "van", "components": [\{
      "id": "body",
      "terms": \{"cost": 300, "start": "2026-01", "life_months": 3, "method": "straight_line"},
@@ -33,7 +34,7 @@ test "a mistake in a book is named, and nothing is printed" with scenarios {
       == refused("component van/body: the salvage value would be above the cost")
     expect run_command("-", input: van.replace(`"cost": 300`, `"cost": 300, "savlage": 1`))
       == refused(
-        `"assets[0].components[0].terms": line 4: savlage isn't allowed here. Did you mean salvage?`
+        `"assets[0].components[0].terms": line 5: savlage isn't allowed here. Did you mean salvage?`
       )
     expect run_command("-", input: van.replace("300", "300.001"))
       == refused(`"assets[0].components[0].terms.cost": must have at most 2 digits after the point`)

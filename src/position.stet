@@ -1,6 +1,7 @@
 // Where a component stands at the start of a month.
 import ./calendar { Period, period_of }
 import ./money { Amount, Money }
+import ./refusal { Problem }
 import ./terms { Terms }
 
 pub data Position {
@@ -23,4 +24,12 @@ pub fn Position.charge(edit self, period: Period) -> Amount {
   charge = @terms.charge(period, @book_value())
   @depreciation += charge
   charge
+}
+
+// Lowers the cost. Whatever is more than the remaining amount has been depreciated already, and is
+// taken back.
+pub fn Position.credit(edit self, amount: Amount) {
+  excess = max(amount - @remaining(), 0)
+  @terms.cost = Amount.of(@terms.cost - amount) else fail Problem.credits_above_cost
+  @depreciation = max(@depreciation - excess, 0)
 }

@@ -19,7 +19,8 @@ expect_text() {
 }
 
 cat > van.json <<'END'
-{"closed_through": "2025-12", "policy": {"materiality": 50},
+{"closed_through": "2025-12",
+ "policy": {"materiality": 50, "supplier_credits": "future_only"},
  "assets": [{"id": "van", "components": [{
    "id": "body",
    "terms": {"cost": 100, "start": "2026-01", "life_months": 3, "method": "straight_line"}}]}]}
