@@ -36,7 +36,11 @@ pub data Event {
   change: Change,
 }
 
-pub type Change = estimate(Estimate) | correction(Correction) | supplier_credit(Credit)
+pub type Change =
+  | estimate(Estimate)
+  | correction(Correction)
+  | supplier_credit(Credit)
+  | removal(Removal)
 
 pub Change is Json { tag = :member("type") }
 
@@ -82,9 +86,16 @@ pub fn Correction.applied_to(self, terms: Terms) -> Terms {
 // A refund or a discount, which lowers the cost.
 pub data Credit { amount: Amount }
 
+// A sale or a scrapping. The month of the removal isn't charged.
+pub data Removal { proceeds: Amount = 0 }
+
 // Closed months stay closed, so an event that's reported late is booked in the open month. It's
 // booked at the start of its period, before that period's charge.
 pub fn Event.booking_period(self, open: Period) -> Period { max(period_of(@month), open) }
+
+pub fn Event.is_late_removal(self, open: Period) -> Bool {
+  @change is :removal(_) and period_of(@month) < open
+}
 
 pub fn Event.refusal(self, problem: Problem) -> Refusal {
   Refusal { subject: :event(@id), problem }

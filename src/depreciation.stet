@@ -25,7 +25,12 @@ fn rework(record: Record, policy: Policy, open: Period) -> Reworked {
     fail Refusal { subject, problem }
   }
 
-  account.review_postings(policy) catch problem { fail Refusal { subject, problem } }
+  // After a removal, charges were right to stop. A late one checks the postings against its own
+  // date.
+  if not record.events.any(event => event.is_late_removal(open)) {
+    account.review_postings(policy) catch problem { fail Refusal { subject, problem } }
+  }
+
   for event in record.events {
     account.advance(event.booking_period(open))
     account.apply(event, policy) catch problem { fail event.refusal(problem) }

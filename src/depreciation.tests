@@ -1,7 +1,9 @@
-import ./helpers { and_then, catch_ups, charges, depot, month, one_year, postings, reasons, roof }
-import ./book { Change, Correction, Credit, Estimate, Posting }
+import ./helpers {
+  and_then, catch_ups, charges, depot, gains, month, one_year, postings, reasons, roof,
+}
+import ./book { Change, Correction, Credit, Estimate, Posting, Removal }
 import ./money { Amount, SignedAmount, max_amount }
-import ./revision { CatchUp, Row }
+import ./revision { CatchUp, Disposal, Row }
 import ./terms { Life, Terms }
 
 // Schedules
@@ -304,4 +306,66 @@ test "credits can't be more than the cost, or leave less than the salvage value"
   expect revise(
     and_then(and_then(depot(), "2026-07", new_salvage(1)), "2026-08", credit(1200))
   ) fails Refusal { subject: :event("E2"), problem: :salvage_above_cost }
+}
+
+// Removals
+
+fn sale(proceeds: Amount) -> Change { :removal(Removal { proceeds }) }
+
+test "a removal stops the charges, and writes off the book value" {
+  reworked = roof(and_then(depot(), "2026-09", sale(450)))
+  expect reasons(reworked) == [:removal] and charges(reworked) == [100, 100]
+  expect reworked.removed == month("2026-09")
+  expect reworked.disposals == [
+    Disposal {
+      cause: :event("E1"),
+      month: month("2026-09"),
+      cost: 1200,
+      depreciation: 800,
+      proceeds: 450,
+      gain: 50,
+    },
+  ]
+  expect gains(roof(and_then(depot(), "2026-09", sale(0)))) == [-400]
+}
+
+test "a removal that's reported late takes back the charges since, however small" {
+  var book = and_then(depot(), "2026-05", sale(0))
+  book.policy.materiality = 1_000_000
+  expect reasons(roof(book)) == [:late_removal]
+  expect catch_ups(roof(book)) == [-200] and gains(roof(book)) == [-800]
+  expect roof(book).disposals[0].month == month("2026-07")
+}
+
+test "charges that stopped at a late removal aren't an error" {
+  reworked = roof(and_then(depot(posted: postings(4, 100)), "2026-05", sale(0)))
+  expect reasons(reworked) == [:removal] and gains(reworked) == [-800]
+}
+
+test "an error that was being spread is caught up at the removal, and kept out of the gain" {
+  reworked = roof(and_then(depot(posted: postings(6, 95)), "2026-09", sale(400)))
+  expect reasons(reworked) == [:immaterial_error, :cannot_be_spread]
+  expect catch_ups(reworked) == [20] and gains(reworked) == [0]
+}
+
+test "a correction or a credit after a removal changes the gain" {
+  removed = and_then(depot(), "2026-07", sale(0))
+  corrected = roof(and_then(removed, "2026-10", true_cost(1800)))
+  expect catch_ups(corrected) == [300] and gains(corrected) == [-600, -300]
+  credited = roof(and_then(removed, "2026-10", credit(240)))
+  expect credited.catch_ups.is_empty() and gains(credited) == [-600, 240]
+  expect corrected.schedule.is_empty() and credited.schedule.is_empty()
+}
+
+test "a component is removed once, after its start, and then has no future to estimate" {
+  removed = and_then(depot(), "2026-07", sale(0))
+  expect revise(and_then(removed, "2026-08", each(sale(0), new_life(24)))) fails Refusal {
+    subject: :event("E2"),
+    problem: :already_removed,
+  }
+
+  expect revise(and_then(depot(), "2025-12", sale(0))) fails Refusal {
+    subject: :event("E1"),
+    problem: :removed_before_start,
+  }
 }

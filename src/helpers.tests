@@ -47,3 +47,5 @@ pub fn catch_ups(reworked: Reworked) -> List<Money> {
 }
 
 pub fn reasons(reworked: Reworked) -> List<Reason> { reworked.decisions.map(each => each.reason) }
+
+pub fn gains(reworked: Reworked) -> List<Money> { reworked.disposals.map(entry => entry.gain) }

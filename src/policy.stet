@@ -18,6 +18,8 @@ pub type Treatment = corrects_history | future_only
 pub table Reason    | treatment: Treatment | explanation: Str {
   changed_estimate  | :future_only         | "it's a changed estimate"
   credit_for_future | :future_only         | "the policy applies this credit to the future"
+  removal           | :future_only         | "the charges stop"
+  late_removal      | :corrects_history    | "the removal was reported late"
   material_error    | :corrects_history    | "the error is material"
   immaterial_error  | :future_only         | "the error is immaterial"
   cannot_be_spread  | :corrects_history    | "the remaining life can't absorb it"
@@ -42,4 +44,9 @@ pub fn Policy.is_credit_an_error(self, age: Int) -> Bool {
 // Judges something that the policy leaves to the future, which holds only if there's room for it.
 pub fn spread_if_possible(reason: Reason, misstatement: Money, can_spread: Bool) -> Reason {
   if misstatement != 0 and not can_spread { :cannot_be_spread } else { reason }
+}
+
+// A removed component has no future to spread an error over, so materiality doesn't come into it.
+pub fn judge_removal(misstatement: Money, is_late: Bool) -> Reason {
+  if misstatement == 0 { :removal } else if is_late { :late_removal } else { :cannot_be_spread }
 }

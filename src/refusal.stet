@@ -10,6 +10,8 @@ pub table Problem      | message: Str {
   unknown_component    | "the asset has no such component at that time"
   salvage_above_cost   | "the salvage value would be above the cost"
   credits_above_cost   | "the credits would be more than the cost"
+  already_removed      | "the component has been removed"
+  removed_before_start | "the component would be removed before its start"
   past_the_calendar    | "it runs past the year 9999"
   posted_in_open_month | "a charge is posted in a month that isn't closed"
   posted_too_much      | "the posted charges add up to more than the largest amount"
