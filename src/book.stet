@@ -86,8 +86,9 @@ pub fn Correction.applied_to(self, terms: Terms) -> Terms {
 // A refund or a discount, which lowers the cost.
 pub data Credit { amount: Amount }
 
-// A sale or a scrapping. The month of the removal isn't charged.
-pub data Removal { proceeds: Amount = 0 }
+// A sale or a scrapping. The month of the removal isn't charged. A replacement joins the same
+// asset, as a component with an id of its own.
+pub data Removal { proceeds: Amount = 0, replacement: Component? = none }
 
 // Closed months stay closed, so an event that's reported late is booked in the open month. It's
 // booked at the start of its period, before that period's charge.

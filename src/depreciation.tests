@@ -1,7 +1,7 @@
 import ./helpers {
   and_then, catch_ups, charges, depot, gains, month, one_year, postings, reasons, roof,
 }
-import ./book { Change, Correction, Credit, Estimate, Posting, Removal }
+import ./book { Change, Component, Correction, Credit, Estimate, Posting, Removal }
 import ./money { Amount, SignedAmount, max_amount }
 import ./revision { CatchUp, Disposal, Row }
 import ./terms { Life, Terms }
@@ -367,5 +367,50 @@ test "a component is removed once, after its start, and then has no future to es
   expect revise(and_then(depot(), "2025-12", sale(0))) fails Refusal {
     subject: :event("E1"),
     problem: :removed_before_start,
+  }
+}
+
+// Replacements
+
+fn replacement(start: Str) -> Change {
+  terms = Terms { ..one_year(), cost: 2400, start: month(start) }
+  :removal(Removal { replacement: Component { id: "new roof", terms } })
+}
+
+test "a replacement starts its own schedule, and the rest of the asset continues" {
+  var book = depot()
+  book.assets[0].components.push(Component {
+    id: "walls",
+    terms: one_year(),
+    posted: postings(6, 100),
+  })
+
+  [old_roof, walls, new_roof] = revise(and_then(book, "2026-09", replacement("2026-09"))).components
+    else panic("there should be three components")
+
+  expect charges(old_roof) == [100, 100] and gains(old_roof) == [-400]
+  expect walls == revise(book).components[1]
+  expect new_roof.component == "new roof" and charges(new_roof) == [200; 12]
+}
+
+test "a replacement that's reported late catches up its own charges" {
+  components = revise(and_then(depot(), "2026-05", replacement("2026-05"))).components
+  expect catch_ups(components[0]) == [-200] and catch_ups(components[1]) == [400]
+}
+
+test "a replacement can have events of its own, once it's there" {
+  var book = and_then(and_then(depot(), "2026-09", replacement("2026-09")), "2026-09", new_life(24))
+  book.events[1].component = "new roof"
+  expect charges(revise(book).components[1]) == [100; 24]
+
+  book.events[1].month = month("2026-08")
+  expect revise(book) fails Refusal { subject: :event("E2"), problem: :unknown_component }
+}
+
+test "a replacement needs a new id" {
+  same_id = Change.removal(Removal { replacement: Component { id: "roof", terms: one_year() } })
+  expect revise(and_then(depot(), "2026-09", same_id)) fails Refusal {
+    subject: :component("depot", "roof"),
+    problem: :duplicate_id,
   }
 }

@@ -24,6 +24,9 @@ pub fn records(book: Book, open: Period) -> List<Record> {
   for event in book.events.sorted_by(each => (each.booking_period(open), period_of(each.month))) {
     if not event_ids.add(event.id) { fail event.refusal(:duplicate_id) }
     register.add_event(event)
+    if event.change is :removal(removal) and removal.replacement is some(replacement) {
+      register.add_component(event.asset, replacement)
+    }
   }
 
   var all = List<Record>()
