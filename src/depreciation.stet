@@ -33,7 +33,7 @@ fn rework(record: Record, policy: Policy, open: Period) -> Reworked {
 
   for event in record.events {
     account.advance(event.booking_period(open))
-    account.apply(event, policy) catch problem { fail event.refusal(problem) }
+    account.book(event, policy) catch problem { fail event.refusal(problem) }
   }
 
   account.finish(record.asset, record.component.id)

@@ -1,13 +1,16 @@
 // A component's past as it should have been, whatever was posted.
-import ./book { Correction, Estimate }
+import ./book { Estimate, Event }
 import ./calendar { Period, period_of }
 import ./money { Amount }
+import ./policy { Nature, Policy }
 import ./position { Position }
+import ./refusal { Problem }
 import ./terms { Terms }
 
 pub type History {
   original: Terms,
-  changes: List<Step> = [],  // In order of time.
+  steps: List<Step> = [],                // In order of time.
+  pub readonly removed: Period? = none,  // The first period that isn't charged, after a removal.
 }
 
 // A change that holds from one period on.
@@ -19,29 +22,49 @@ pub fn History.new(original: Terms) -> History {
   History { original }
 }
 
-pub fn History.add_estimate(edit self, from: Period, estimate: Estimate) {
-  @changes.push(Step { from, change: :estimate(estimate) })
-}
+// Adds an event that's booked in the period `booked`, and says what kind of change it is. An error
+// rewrites the history from its beginning, even one that turns out to be immaterial. That way it's
+// still counted when the next error is weighed.
+pub fn History.record(edit self, event: Event, booked: Period, policy: Policy) -> Nature {
+  dated = period_of(event.month)
+  age = dated - period_of(@original.start)
+  nature: Nature = match event.change {
+    :estimate(estimate) => {
+      if @removed is not none { fail Problem.already_removed }
+      @steps.push(Step { from: booked, change: :estimate(estimate) })
+      :estimate
+    }
+    :correction(correction) => {
+      @original = correction.applied_to(@original)
+      :error
+    }
+    :supplier_credit(credit) if policy.is_credit_an_error(age) => {
+      @steps.insert(0, Step { from: 0, change: :credit(credit.amount) })
+      :error
+    }
+    :supplier_credit(credit) => {
+      @steps.push(Step { from: booked, change: :credit(credit.amount) })
+      :future_credit
+    }
+    :removal(_) => {
+      if @removed is not none { fail Problem.already_removed }
+      if age < 0 { fail Problem.removed_before_start }
+      @removed = dated
+      if dated < booked { :late_removal } else { :removal }
+    }
+  }
 
-pub fn History.add_credit(edit self, from: Period, amount: Amount) {
-  @changes.push(Step { from, change: :credit(amount) })
-}
-
-// Treats a credit as if it had come off the first invoice.
-pub fn History.backdate_credit(edit self, amount: Amount) {
-  @changes.insert(0, Step { from: 0, change: :credit(amount) })
-}
-
-pub fn History.correct(edit self, correction: Correction) {
-  @original = correction.applied_to(@original)
+  @replay(0).terms.validate()
+  nature
 }
 
 // Where the component would stand if every period before `until` had been charged correctly. The
 // terms are the latest ones.
 pub fn History.replay(self, until: Period) -> Position {
+  stop = min(until, @removed else until)
   var position = Position { terms: @original, depreciation: 0 }, now: Period = 0
-  for step in @changes {
-    charge_between(edit position, now, min(step.from, until))
+  for step in @steps {
+    charge_between(edit position, now, min(step.from, stop))
     now = step.from
     match step.change {
       :estimate(estimate) => position.terms = estimate.applied_to(position.terms)
@@ -49,7 +72,7 @@ pub fn History.replay(self, until: Period) -> Position {
     }
   }
 
-  charge_between(edit position, now, until)
+  charge_between(edit position, now, stop)
   position
 }
 

@@ -25,12 +25,8 @@ pub table Reason    | treatment: Treatment | explanation: Str {
   cannot_be_spread  | :corrects_history    | "the remaining life can't absorb it"
 }
 
-// `misstatement` is the depreciation that's due so far, less what's been charged. `can_spread` says
-// whether the schedule could still end on the salvage value if that were left alone.
-pub fn Policy.judge_error(self, misstatement: Money, can_spread: Bool) -> Reason {
-  if misstatement.abs() >= @materiality { return :material_error }
-  spread_if_possible(:immaterial_error, misstatement, can_spread)
-}
+// What kind of change an event is, before its size is weighed.
+pub type Nature = estimate | error | future_credit | removal | late_removal
 
 // `age` is the number of months from the component's start to the credit.
 pub fn Policy.is_credit_an_error(self, age: Int) -> Bool {
@@ -41,12 +37,19 @@ pub fn Policy.is_credit_an_error(self, age: Int) -> Bool {
   }
 }
 
-// Judges something that the policy leaves to the future, which holds only if there's room for it.
-pub fn spread_if_possible(reason: Reason, misstatement: Money, can_spread: Bool) -> Reason {
-  if misstatement != 0 and not can_spread { :cannot_be_spread } else { reason }
+// `misstatement` is the depreciation that's due so far, less what's been charged. `can_spread` says
+// whether the schedule could still end on the salvage value if that were left alone. It can't after
+// a removal, so there materiality doesn't come into it.
+pub fn Policy.judge(self, nature: Nature, misstatement: Money, can_spread: Bool) -> Reason {
+  reason_for(nature, misstatement.abs() >= @materiality, misstatement != 0 and not can_spread)
 }
 
-// A removed component has no future to spread an error over, so materiality doesn't come into it.
-pub fn judge_removal(misstatement: Money, is_late: Bool) -> Reason {
-  if misstatement == 0 { :removal } else if is_late { :late_removal } else { :cannot_be_spread }
+table reason_for(nature: Nature, is_material: Bool, must_catch_up: Bool) -> Reason {
+  :estimate                 | _     | _     => :changed_estimate
+  :error                    | true  | _     => :material_error
+  :late_removal             | _     | true  => :late_removal
+  _                         | _     | true  => :cannot_be_spread
+  :error                    | false | false => :immaterial_error
+  :future_credit            | _     | false => :credit_for_future
+  :removal or :late_removal | _     | false => :removal
 }
