@@ -1,5 +1,5 @@
 // One component's depreciation account, carried forward from its posted charges.
-import ./book { Component, Event }
+import ./book { Event, Posting }
 import ./calendar { Period, month_of, period_count, period_of }
 import ./history { History }
 import ./money { Amount, Money, SignedAmount }
@@ -19,16 +19,15 @@ pub type Account {
   schedule: List<Row> = [],
 }
 
-pub fn Account.open(component: Component, open: Period) -> Account {
-  history = History.new(component.terms)
-  posted = posted_total(component, open)
-  position = Position { terms: component.terms, depreciation: posted }
+pub fn Account.open(take history: History, postings: [Posting], open: Period) -> Account {
+  posted = posted_total(postings, open)
+  position = Position { terms: history.latest_terms(), depreciation: posted }
   Account { posted, history, position, now: open }
 }
 
-fn posted_total(component: Component, open: Period) -> SignedAmount {
+fn posted_total(postings: [Posting], open: Period) -> SignedAmount {
   var total: SignedAmount = 0
-  for posting in component.posted {
+  for posting in postings {
     if period_of(posting.month) >= open { fail Problem.posted_in_open_month }
     total = SignedAmount.of(total + posting.amount) else fail Problem.posted_too_much
   }

@@ -34,6 +34,7 @@ pub data Event {
   component: Text,
   month: YearMonth,  // When it happened, or will happen.
   change: Change,
+  booked_in: YearMonth? = none,  // The closed month that has its entries, if it's been dealt with.
 }
 
 pub type Change =
@@ -92,10 +93,12 @@ pub data Removal { proceeds: Amount = 0, replacement: Component? = none }
 
 // Closed months stay closed, so an event that's reported late is booked in the open month. It's
 // booked at the start of its period, before that period's charge.
-pub fn Event.booking_period(self, open: Period) -> Period { max(period_of(@month), open) }
+pub fn Event.booking_period(self, open: Period) -> Period {
+  if @booked_in is some(month) { period_of(month) } else { max(period_of(@month), open) }
+}
 
-pub fn Event.is_late_removal(self, open: Period) -> Bool {
-  @change is :removal(_) and period_of(@month) < open
+pub fn Event.is_removal_before(self, period: Period) -> Bool {
+  @change is :removal(_) and period_of(@month) < period
 }
 
 pub fn Event.refusal(self, problem: Problem) -> Refusal {

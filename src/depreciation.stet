@@ -3,8 +3,9 @@
 import ./account { Account }
 import ./book { Book }
 import ./calendar { Period, month_of, period_of }
+import ./history { History }
 import ./policy { Policy }
-import ./refusal { Refusal, Subject }
+import ./refusal { Problem, Refusal }
 import ./register { Record }
 import ./revision { Revision, Reworked }
 
@@ -20,21 +21,34 @@ pub fn revise(book: Book) -> Revision {
 
 // Each component is reworked alone, so nothing that happens to one can affect another.
 fn rework(record: Record, policy: Policy, open: Period) -> Reworked {
-  subject = Subject.component(record.asset, record.component.id)
-  var account = Account.open(record.component, open) catch problem {
-    fail Refusal { subject, problem }
+  var account = open_account(record, policy, open) catch Problem(problem) {
+    fail Refusal { subject: :component(record.asset, record.component.id), problem }
   }
 
-  // After a removal, charges were right to stop. A late one checks the postings against its own
-  // date.
-  if not record.events.any(event => event.is_late_removal(open)) {
-    account.review_postings(policy) catch problem { fail Refusal { subject, problem } }
-  }
-
-  for event in record.events {
+  for event in record.new_events {
     account.advance(event.booking_period(open))
     account.book(event, policy) catch problem { fail event.refusal(problem) }
   }
 
   account.finish(record.asset, record.component.id)
+}
+
+fn open_account(record: Record, policy: Policy, open: Period) -> Account {
+  // These events' entries are in the ledger already, so they only shape what was due.
+  var history = History.new(record.component.terms)
+  for event in record.booked_events {
+    _ = history.record(event, event.booking_period(open), policy) catch problem {
+      fail event.refusal(problem)
+    }
+  }
+
+  var account = Account.open(history, record.component.posted, open)
+
+  // Charges were right to stop at a removal, so a late one checks the postings against its own
+  // date.
+  if not record.new_events.any(event => event.is_removal_before(open)) {
+    account.review_postings(policy)
+  }
+
+  account
 }

@@ -414,3 +414,43 @@ test "a replacement needs a new id" {
     problem: :duplicate_id,
   }
 }
+
+// Events that were booked in an earlier run
+
+fn booked(take book: Book, when: Str, change: Change) -> Book {
+  book = and_then(book, when, change)
+  book.events[book.events.size - 1].booked_in = month(when)
+  book
+}
+
+test "a booked estimate explains the postings, and a later correction respects it" {
+  // Three months of 100, and then 900 over nine more months was changed to 900 over eighteen.
+  book = booked(depot(posted: brought_forward(450)), "2026-04", new_life(21))
+  expect reasons(roof(book)).is_empty() and charges(roof(book)) == [50; 15]
+  expect catch_ups(roof(and_then(book, "2026-07", true_cost(2400)))) == [450]
+}
+
+test "a booked correction isn't caught up again" {
+  reworked = roof(booked(depot(posted: brought_forward(900)), "2026-04", true_cost(1800)))
+  expect reasons(reworked).is_empty() and charges(reworked) == [150; 6]
+}
+
+test "a booked removal isn't written off again, but charges since then are taken back" {
+  stopped = roof(booked(depot(posted: postings(3, 100)), "2026-04", sale(0)))
+  expect reasons(stopped).is_empty()
+    and stopped.disposals.is_empty()
+    and stopped.schedule.is_empty()
+  ran_on = roof(booked(depot(), "2026-04", sale(0)))
+  expect catch_ups(ran_on) == [-300] and ran_on.disposals.is_empty()
+}
+
+test "an event is booked in a closed month, and not before it happened" {
+  expect revise(booked(depot(), "2026-07", sale(0))) fails Refusal {
+    subject: :event("E1"),
+    problem: :booked_in_open_month,
+  }
+
+  var book = booked(depot(), "2026-04", sale(0))
+  book.events[0].month = month("2026-05")
+  expect revise(book) fails Refusal { subject: :event("E1"), problem: :booked_too_early }
+}

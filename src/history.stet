@@ -54,9 +54,11 @@ pub fn History.record(edit self, event: Event, booked: Period, policy: Policy) -
     }
   }
 
-  @replay(0).terms.validate()
+  @latest_terms().validate()
   nature
 }
+
+pub fn History.latest_terms(self) -> Terms { @replay(0).terms }
 
 // Where the component would stand if every period before `until` had been charged correctly. The
 // terms are the latest ones.

@@ -14,6 +14,8 @@ pub table Problem      | message: Str {
   removed_before_start | "the component would be removed before its start"
   past_the_calendar    | "it runs past the year 9999"
   posted_in_open_month | "a charge is posted in a month that isn't closed"
+  booked_in_open_month | "it's marked as booked in a month that isn't closed"
+  booked_too_early     | "it's marked as booked before it happened"
   posted_too_much      | "the posted charges add up to more than the largest amount"
 }
 

@@ -4,7 +4,12 @@ import ./calendar { Period, period_of }
 import ./refusal { Refusal }
 
 // A component, with its events in the order that they're booked.
-pub data Record { asset: Text, component: Component, events: List<Event> = [] }
+pub data Record {
+  asset: Text,
+  component: Component,
+  booked_events: List<Event> = [],
+  new_events: List<Event> = [],
+}
 
 // Records by asset, and then by component.
 type Register { assets: Map<Text, Map<Text, Record>> = Map() }
@@ -23,6 +28,11 @@ pub fn records(book: Book, open: Period) -> List<Record> {
   var event_ids = Set<Text>()
   for event in book.events.sorted_by(each => (each.booking_period(open), period_of(each.month))) {
     if not event_ids.add(event.id) { fail event.refusal(:duplicate_id) }
+    if event.booked_in is some(month) {
+      if period_of(month) >= open { fail event.refusal(:booked_in_open_month) }
+      if month < event.month { fail event.refusal(:booked_too_early) }
+    }
+
     register.add_event(event)
     if event.change is :removal(removal) and removal.replacement is some(replacement) {
       register.add_component(event.asset, replacement)
@@ -46,5 +56,6 @@ fn Register.add_component(edit self, asset: Str, component: Component) {
 fn Register.add_event(edit self, event: Event) {
   edit components = @assets.get(event.asset) else fail event.refusal(:unknown_asset)
   edit record = components.get(event.component) else fail event.refusal(:unknown_component)
-  record.events.push(event)
+  edit events = if event.booked_in is none { record.new_events } else { record.booked_events }
+  events.push(event)
 }
