@@ -1,0 +1,101 @@
+// Generated stories of one component, in cents and in months since January 2026. The ranges are
+// small and overlap, so that events collide, and credits and salvage values reach the book value.
+import time { YearMonth }
+import ./book {
+  Asset, Book, Change, Component, Correction, Credit, Estimate, Event, Posting, Removal,
+}
+import ./money { Money }
+import ./policy { CreditRule, Policy }
+import ./terms { Method, Terms }
+
+pub type Cost = Int where 50_000 <= it <= 200_000
+pub type Cents = Int where 0 <= it <= 60_000
+pub type Months = Int where 1 <= it <= 30
+pub type Early = Int where 0 <= it <= 8
+pub type Gap = Int where 0 <= it <= 4
+
+pub data Figures { cost: Cost, salvage: Cents, start: Early, life: Months, method: Method }
+
+pub type Happening =
+  | new_life(Months)
+  | new_salvage(Cents)
+  | new_method(Method)
+  | true_cost(Cost)
+  | true_figures(Figures)
+  | credit(Cents)
+  | sale(Cents)
+
+pub type Window = always | not_at_all | months(Months)
+
+pub data Story {
+  figures: Figures,
+  closed: Early,
+  posted: Cents,
+  materiality: Cents,
+  window: Window,
+  happenings: List<(Gap, Happening)>,  // Each comes some months after the one before.
+}
+
+pub data Dated { month: Int, happening: Happening }
+
+pub fn Story.timeline(self) -> List<Dated> {
+  var timeline = List<Dated>(), month = 0
+  for (gap, happening) in @happenings.first_items(12) {
+    month += gap
+    timeline.push(Dated { month, happening })
+  }
+
+  timeline
+}
+
+pub fn calendar_month(month: Int) -> YearMonth {
+  YearMonth { year: 2026 + month / 12, month: month % 12 + 1 }
+}
+
+fn Figures.terms(self) -> Terms {
+  Terms {
+    cost: Money.units(@cost),
+    salvage: Money.units(@salvage),
+    start: calendar_month(@start),
+    life_months: @life,
+    method: @method,
+  }
+}
+
+fn Happening.change(self) -> Change {
+  match self {
+    :new_life(life_months) => :estimate(Estimate { life_months })
+    :new_salvage(cents) => :estimate(Estimate { salvage: Money.units(cents) })
+    :new_method(method) => :estimate(Estimate { method })
+    :true_cost(cents) => :correction(Correction { cost: Money.units(cents) })
+    :true_figures(figures) => {
+      Terms { cost, salvage, start, life_months, method } = figures.terms()
+      :correction(Correction { cost, salvage, start, life_months, method })
+    }
+    :credit(cents) => :supplier_credit(Credit { amount: Money.units(cents) })
+    :sale(cents) => :removal(Removal { proceeds: Money.units(cents) })
+  }
+}
+
+pub fn Story.book(self, timeline: [Dated]) -> Book {
+  supplier_credits: CreditRule = match @window {
+    :always => :correct_history
+    :not_at_all => :future_only
+    :months(months) => :correct_within_months(months)
+  }
+
+  posting = Posting { month: calendar_month(@closed), amount: Money.units(@posted) }
+  roof = Component { id: "roof", terms: @figures.terms(), posted: [posting] }
+  Book {
+    closed_through: calendar_month(@closed),
+    policy: Policy { materiality: Money.units(@materiality), supplier_credits },
+    assets: [Asset { id: "depot", components: [roof] }],
+    events: List.filled_by(timeline.size, index => Event {
+      id: "E{index}",
+      asset: "depot",
+      component: "roof",
+      month: calendar_month(timeline[index].month),
+      change: timeline[index].happening.change(),
+    }),
+  }
+}
