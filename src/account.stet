@@ -43,6 +43,10 @@ pub fn Account.review_postings(edit self, policy: Policy) {
 
 // Books an event in the current period.
 pub fn Account.book(edit self, event: Event, policy: Policy) {
+  if event.change is :estimate(estimate) and estimate.salvage is some(salvage) {
+    @clear_stranded_error(salvage, policy)
+  }
+
   cause = Cause.event(event.id)
   before = @position
   nature = @history.record(event, @now, policy)
@@ -58,13 +62,23 @@ pub fn Account.book(edit self, event: Event, policy: Policy) {
   }
 }
 
+// A higher salvage value can stop the charges that were absorbing a small error. That error is then
+// caught up first, under the old terms, or the books would never come right.
+fn Account.clear_stranded_error(edit self, salvage: Amount, policy: Policy) {
+  due = @history.replay(@now)
+  is_stranded = min(due.book_value(), @position.book_value()) < salvage
+  if is_stranded and due.depreciation != @position.depreciation {
+    @settle(:posted_charges, :stranded_error, due, policy)
+  }
+}
+
 // Takes up the terms of `due`, and catches up with its depreciation if the policy says so.
 fn Account.settle(edit self, cause: Cause, nature: Nature, due: Position, policy: Policy) {
   @position.terms = due.terms
   month = month_of(@now)
   charged = @position.depreciation
   amount = due.depreciation - charged
-  can_spread = @history.removed is none and @position.can_finish(@now)
+  can_spread = @history.removed is none and @position.can_finish(@now) and due.can_finish(@now)
   reason = policy.judge(nature, amount, can_spread)
   @decisions.push(Decision { cause, month, treatment: reason.treatment, reason })
 

@@ -170,6 +170,13 @@ test "an error in the postings is kept apart from an estimate" {
   expect catch_ups(reworked) == [100] and charges(reworked) == [50; 12]
 }
 
+test "a small error isn't left behind when a salvage value stops the charges" {
+  reworked = roof(and_then(depot(posted: postings(6, 95)), "2026-07", new_salvage(each(610, 900))))
+  expect reasons(reworked) == [:immaterial_error, :cannot_be_spread, :changed_estimate]
+  expect catch_ups(reworked) == [30] and reworked.catch_ups[0].cause == :posted_charges
+  expect reworked.final_book_value == 600
+}
+
 test "events go by their months, and then by their places in the list" {
   later_first = and_then(and_then(depot(), "2026-05", new_life(9)), "2026-04", new_life(18))
   expect roof(later_first).terms.life_months == 9

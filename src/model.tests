@@ -114,7 +114,9 @@ fn State.revise(edit self, story: Story, known: [Dated], now: Int, is_an_error: 
   if known.last()?.happening is some(:new_life(_) | :new_salvage(_) | :new_method(_)) { return 0 }
 
   difference = due.charged - @charged
-  has_future = sold_in(known) is none and now < @start + @life and @cost - @charged >= @salvage
+  has_future = sold_in(known) is none
+    and now < @start + @life
+    and @cost - max(@charged, due.charged) >= @salvage
   if has_future and not (is_an_error and difference.abs() >= story.materiality) { return 0 }
   @charged = due.charged
   difference
@@ -131,6 +133,14 @@ fn expected_entries(story: Story, timeline: [Dated]) -> Entries {
   for month in open..60 {
     for at, dated in timeline {
       if booked_in(story, dated) != month { continue }
+      if dated.happening is :new_salvage(salvage) {
+        due = ideal(story, timeline[..at], month).charged
+        if state.cost - max(state.charged, due) < salvage {
+          entries.catch_ups.push((month, due - state.charged))
+          state.charged = due
+        }
+      }
+
       before = state
       catch_up = state.revise(story, timeline[..at + 1], month, is_error(story, timeline, at))
       entries.catch_ups.push((month, catch_up))

@@ -26,7 +26,7 @@ pub table Reason    | treatment: Treatment | explanation: Str {
 }
 
 // What kind of change an event is, before its size is weighed.
-pub type Nature = estimate | error | future_credit | removal | late_removal
+pub type Nature = estimate | error | stranded_error | future_credit | removal | late_removal
 
 // `age` is the number of months from the component's start to the credit.
 pub fn Policy.is_credit_an_error(self, age: Int) -> Bool {
@@ -46,6 +46,7 @@ pub fn Policy.judge(self, nature: Nature, misstatement: Money, can_spread: Bool)
 
 table reason_for(nature: Nature, is_material: Bool, must_catch_up: Bool) -> Reason {
   :estimate                 | _     | _     => :changed_estimate
+  :stranded_error           | _     | _     => :cannot_be_spread
   :error                    | true  | _     => :material_error
   :late_removal             | _     | true  => :late_removal
   _                         | _     | true  => :cannot_be_spread

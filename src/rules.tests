@@ -1,0 +1,131 @@
+// The rules in NOTES.md, tried on generated stories. These tests look only at books and revisions,
+// as a bookkeeper would, and know nothing of how the figures are worked out.
+import time { YearMonth }
+import ./book { Book, Posting }
+import ./depreciation
+import ./helpers { roof }
+import ./refusal { Refusal }
+import ./revision { Reworked }
+import ./stories { Cents, Dated, Figures, Happening, Months, Story, calendar_month }
+import ./terms { Method }
+
+fn is_accepted(book: Book) -> Bool {
+  _ = depreciation.revise(book) catch Refusal(_) { return false }
+  true
+}
+
+// Leaves out the events that are refused. The model checks that those are the right ones.
+fn accepted_timeline(story: Story) -> List<Dated> {
+  var timeline = List<Dated>()
+  for dated in story.timeline() {
+    if is_accepted(story.book(timeline + [dated])) { timeline.push(dated) }
+  }
+
+  timeline
+}
+
+// Posts what the revision says up to a month, closes that month, and marks the events as booked.
+fn closed_through(take book: Book, month: YearMonth) -> Book {
+  reworked = roof(book)
+  edit posted = book.assets[0].components[0].posted
+  for row in reworked.schedule {
+    posted.push(Posting { month: row.month, amount: row.charge })
+  }
+
+  for entry in reworked.catch_ups {
+    posted.push(Posting { month: entry.month, amount: entry.amount })
+  }
+
+  posted.retain(posting => posting.month <= month)
+
+  for edit event in book.events {
+    for decision in reworked.decisions {
+      if decision.cause == :event(event.id) and decision.month <= month {
+        event.booked_in = decision.month
+      }
+    }
+  }
+
+  book.closed_through = month
+  book
+}
+
+// The entries and charges in the months that `is_wanted` picks.
+fn entries(reworked: Reworked, is_wanted: fn(YearMonth) -> Bool) -> List<Text> {
+  reworked.catch_ups.filter(entry => is_wanted(entry.month)).map(entry => "{entry}")
+    + reworked.disposals.filter(entry => is_wanted(entry.month)).map(entry => "{entry}")
+    + reworked.schedule.filter(row => is_wanted(row.month)).map(row => "{row}")
+}
+
+test "an estimate changes nothing before its month, and is never what's caught up" (
+  story: Story,
+  month: Months,
+  life: Months,
+  salvage: Cents,
+  method: Method,
+) {
+  timeline = accepted_timeline(story)
+  happening = each<Happening>(:new_life(life), :new_salvage(salvage), :new_method(method))
+  with_estimate = story.book(timeline + [Dated { month, happening }])
+  if not is_accepted(with_estimate) { return }
+
+  revised = roof(with_estimate)
+  expect entries(revised, it => it < calendar_month(month))
+    == entries(roof(story.book(timeline)), it => it < calendar_month(month))
+  expect not revised.catch_ups.any(entry => entry.cause == :event("E{timeline.size}"))
+}
+
+test "the books balance, and end on the salvage value unless that was raised or it's removed" (
+  story: Story,
+) {
+  timeline = accepted_timeline(story)
+  if not is_accepted(story.book(timeline)) { return }
+
+  reworked = roof(story.book(timeline))
+  total = reworked.posted
+    + reworked.catch_ups.sum(entry => entry.amount)
+    + reworked.schedule.sum(row => row.charge)
+  expect 0 <= total <= reworked.terms.cost
+  if reworked.removed is some(month) {
+    expect reworked.schedule.all(row => row.month < month)
+    expect total + reworked.disposals.sum(entry => entry.proceeds - entry.gain)
+      == reworked.terms.cost
+  } else if timeline.any(dated => dated.happening is :new_salvage(_)) {
+    expect total >= reworked.terms.cost - reworked.terms.salvage
+  } else {
+    expect total == reworked.terms.cost - reworked.terms.salvage
+  }
+}
+
+test "after a catch-up, the schedule is as if the error had never been made" (
+  story: Story,
+  truth: Figures,
+  month: Months,
+) {
+  strict = Story { ..story, materiality: 0 }
+  corrected = strict.book([Dated { month, happening: :true_figures(truth) }])
+  if not is_accepted(corrected) { return }
+
+  expect roof(corrected).schedule.filter(row => row.month >= calendar_month(month))
+    == roof(Story { ..strict, figures: truth }.book([])).schedule
+      .filter(row => row.month >= calendar_month(month))
+}
+
+test "once a revision is posted, the next run books nothing twice" (story: Story, months: Months) {
+  book = story.book(accepted_timeline(story))
+  if not is_accepted(book) { return }
+
+  month = calendar_month(story.closed + months)
+  expect entries(roof(closed_through(book, month)), _ => true)
+    == entries(roof(book), it => it > month)
+}
+
+test "whatever was posted and whatever is immaterial, a schedule ends where it should" (
+  story: Story,
+) {
+  timeline = accepted_timeline(story)
+  if not is_accepted(story.book(timeline)) { return }
+
+  expect roof(story.book(timeline)).final_book_value
+    == roof(Story { ..story, posted: 0, materiality: 0 }.book(timeline)).final_book_value
+}
