@@ -6,13 +6,17 @@ import system
 import ./book { Book }
 import ./depreciation
 import ./refusal { Refusal }
+import ./report
 
 // Reworks the depreciation in a book of assets.
 data Options {
-  book: cli.FileOrDash,  // a JSON file, or - for standard input
+  book: cli.FileOrDash,      // a JSON file, or - for standard input
+  format: Format = :yearly,  // a report by year or by month, or JSON
 }
 
-Options is cli.Cli { book as "BOOK" }
+type Format = yearly | monthly | json
+
+Options is cli.Cli { book as "BOOK", format as "--format" }
 
 // Reading is strict, since a misspelled field that was skipped would change the figures.
 fn read_book(file: cli.FileOrDash) -> Book {
@@ -34,7 +38,12 @@ fn main() -> u8 {
     }
   }
 
-  output = json.pretty(json.encode(revision)) + "\n"
+  output = match options.format {
+    :yearly => report.text(revision, :yearly)
+    :monthly => report.text(revision, :monthly)
+    :json => json.pretty(json.encode(revision)) + "\n"
+  }
+
   io.with_stdout(add => add(output)) catch e {
     return report_error(3, "the output is incomplete: {e}")
   }

@@ -22,9 +22,51 @@ fn refused(message: Str) -> CommandResult {
 
 test "a book is read from a file or from standard input" with scenarios {
   with_tool(() => {
-    from_file = run_command("van.json")
+    from_file = run_command("van.json --format json")
     expect json.decode<Revision>(from_file.stdout) == depreciation.revise(json.decode<Book>(van))
-    expect run_command("-", input: van) == from_file
+    expect run_command("- --format json", input: van) == from_file
+  })
+}
+
+const depot: Str = embed "../examples/depot.json"
+const depot_report: Str = embed "../examples/depot.txt"
+
+test "the example's report" with scenarios {
+  with_tool(() => {
+    expect run_command("-", input: depot) == CommandResult { stdout: depot_report }
+  })
+}
+
+test "a report can show each month" with scenarios {
+  expected = """
+    The open month is 2026-02.
+
+    van/body: cost 300.00, salvage 0.00, posted 100.00
+
+      Schedule  Charges  Book value
+      2026-02    100.00      100.00
+      2026-03    100.00        0.00
+
+    """
+  with_tool(() => {
+    expect run_command("van.json --format monthly").stdout == expected
+  })
+}
+
+test "a report says when a schedule stops under the salvage value" with scenarios {
+  raised = depot.replace(`"estimate", "life_months": 48`, `"estimate", "salvage": 15000`)
+  with_tool(() => {
+    expect run_command("-", input: raised).stdout
+      .contains("stops at 12,800.00 as the salvage estimate is above that")
+  })
+}
+
+test "an event that changes nothing is refused" with scenarios {
+  with_tool(() => {
+    expect run_command(
+      "-",
+      input: depot.replace(`"estimate", "life_months": 48`, each(`"estimate"`, `"correction"`)),
+    ) == refused(`"events[1].change": must change something`)
   })
 }
 
@@ -62,7 +104,7 @@ test "a damaged book is revised or refused, without a panic or a hang" (
   position: u16,
   new_byte: u8?,
 ) {
-  var input = copy van.bytes
+  var input = copy depot.bytes
   index = Int(position) % input.size
   if new_byte is some(byte) { input[index] = byte } else { input.truncate(index) }
   tasks.isolated(limits: tasks.Limits { cpu: :total(5s), memory: 1 << 28 }, () => {

@@ -25,7 +25,7 @@ cat > van.json <<'END'
    "id": "body",
    "terms": {"cost": 100, "start": "2026-01", "life_months": 3, "method": "straight_line"}}]}]}
 END
-expect_exit 0 "$PROGRAM" van.json
+expect_exit 0 "$PROGRAM" van.json --format json
 expect_text out '"charge": 33.34'
 
 echo '{' > broken.json
