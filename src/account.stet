@@ -9,6 +9,7 @@ import ./refusal { Problem }
 import ./revision { CatchUp, Cause, Decision, Disposal, Reworked, Row }
 
 pub type Account {
+  opened: Period,
   posted: Money,
   history: History,
   position: Position,  // What the ledger will show, once all that's below is booked.
@@ -18,14 +19,25 @@ pub type Account {
   disposals: List<Disposal> = [],
   schedule: List<Row> = [],
 }
+  claim @opened <= @now
+  claim @position.depreciation
+    == @posted + @catch_ups.sum(entry => entry.amount) + @schedule.sum(row => row.charge)
+  claim every row in @schedule { @opened <= period_of(row.month) < @now }
+  claim every entry in @catch_ups { @opened <= period_of(entry.month) }
+  claim every entry in @disposals { @opened <= period_of(entry.month) }
+  claim if @history.removed is some(removed) {
+    every row in @schedule { period_of(row.month) < removed }
+  }
 
 pub fn Account.open(take history: History, postings: [Posting], open: Period) -> Account {
   posted = posted_total(postings, open)
   position = Position { terms: history.latest_terms(), depreciation: posted }
-  Account { posted, history, position, now: open }
+  Account { opened: open, posted, history, position, now: open }
 }
 
 fn posted_total(postings: [Posting], open: Period) -> SignedAmount {
+  claim if succeeds { result == postings.sum(posting => posting.amount) }
+
   var total: SignedAmount = 0
   for posting in postings {
     if period_of(posting.month) >= open { fail Problem.posted_in_open_month }
@@ -41,8 +53,15 @@ pub fn Account.review_postings(edit self, policy: Policy) {
   if due.depreciation != @position.depreciation { @settle(:posted_charges, :error, due, policy) }
 }
 
-// Books an event in the current period.
+// Schedules the charges up to a new event, and books it. Events have to come in order of time.
 pub fn Account.book(edit self, event: Event, policy: Policy) {
+  @advance(event.booking_period(@opened))
+  @apply(event, policy)
+}
+
+fn Account.apply(edit self, event: Event, policy: Policy) {
+  require @now == max(period_of(event.month), @opened)
+
   if event.change is :estimate(estimate) and estimate.salvage is some(salvage) {
     @clear_stranded_error(salvage, policy)
   }
@@ -94,10 +113,20 @@ fn Account.write_off(edit self, cause: Cause, cost: Money, depreciation: Money, 
 }
 
 // Schedules the charges for the periods before `until`.
-pub fn Account.advance(edit self, until: Int) {
+fn Account.advance(edit self, until: Int) {
   require @now <= until <= period_count
 
-  for period in max(@now, period_of(@position.terms.start))..until {
+  // Charges never take the book value below the salvage value, or any further below it.
+  claim @position.depreciation <= max(old @position.depreciation, @position.terms.depreciable())
+  claim @position.terms == old @position.terms
+  claim if @history.removed is none and until > old @now and until >= @position.terms.end() {
+    @position.depreciation >= @position.terms.depreciable()
+  }
+
+  first = max(@now, period_of(@position.terms.start))
+  for period in first..until {
+    invariant if period > first and period >= @position.terms.end() { @position.remaining() == 0 }
+
     if @history.removed is not none or @position.remaining() == 0 { break }
     charge = @position.charge(period)
     if charge == 0 { continue }
@@ -109,6 +138,9 @@ pub fn Account.advance(edit self, until: Int) {
 
 // Schedules the rest of the component's life. If that's over, what's left goes into one month.
 pub fn Account.finish(take self, asset: Str, component: Str) -> Reworked {
+  claim result.adds_up() and result.is_finished() and result.stops_at_removal()
+  claim result.starts_in(old @opened)
+
   @advance(max(@position.terms.end(), @now + 1))
   Reworked {
     asset,

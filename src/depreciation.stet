@@ -11,6 +11,15 @@ import ./revision { Revision, Reworked }
 
 // Fails with a Refusal if any part of the book makes no sense.
 pub fn revise(book: Book) -> Revision {
+  claim if succeeds {
+    every reworked in result.components {
+      reworked.adds_up()
+        and reworked.is_finished()
+        and reworked.stops_at_removal()
+        and reworked.starts_in(period_of(book.closed_through) + 1)
+    }
+  }
+
   open = Period.of(period_of(book.closed_through) + 1)
     else fail Refusal { subject: :book, problem: :past_the_calendar }
 
@@ -21,12 +30,22 @@ pub fn revise(book: Book) -> Revision {
 
 // Each component is reworked alone, so nothing that happens to one can affect another.
 fn rework(record: Record, policy: Policy, open: Period) -> Reworked {
+  claim if succeeds {
+    result.adds_up()
+      and result.is_finished()
+      and result.stops_at_removal()
+      and result.starts_in(open)
+  }
+
+  claim if succeeds {
+    result.posted == record.component.posted.sum(posting => posting.amount)
+  }
+
   var account = open_account(record, policy, open) catch Problem(problem) {
     fail Refusal { subject: :component(record.asset, record.component.id), problem }
   }
 
   for event in record.new_events {
-    account.advance(event.booking_period(open))
     account.book(event, policy) catch problem { fail event.refusal(problem) }
   }
 

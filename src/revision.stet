@@ -1,6 +1,7 @@
 // What the library returns.
 import json { Json }
 import time { YearMonth }
+import ./calendar { period_of }
 import ./money { Amount, Money }
 import ./policy { Reason, Treatment }
 import ./terms { Terms }
@@ -23,6 +24,32 @@ pub data Reworked {
   removed: YearMonth?,
   terms: Terms,             // As they stand at the end of the schedule.
   final_book_value: Money,  // The cost, less all depreciation. A removal writes it off.
+}
+
+// Every cent of the cost is posted, caught up, scheduled or still in the book value.
+pub spec fn Reworked.adds_up(self) -> Bool {
+  @posted
+      + @catch_ups.sum(entry => entry.amount)
+      + @schedule.sum(row => row.charge)
+      + @final_book_value
+    == @terms.cost
+}
+
+// Nothing is left to depreciate.
+pub spec fn Reworked.is_finished(self) -> Bool {
+  @removed is not none or @final_book_value <= @terms.salvage
+}
+
+pub spec fn Reworked.stops_at_removal(self) -> Bool {
+  removed = @removed else return true
+  every row in @schedule { period_of(row.month) < period_of(removed) }
+}
+
+// Nothing is booked before the period `open`.
+pub spec fn Reworked.starts_in(self, open: Int) -> Bool {
+  @schedule.all(row => period_of(row.month) >= open)
+    and @catch_ups.all(entry => period_of(entry.month) >= open)
+    and @disposals.all(entry => period_of(entry.month) >= open)
 }
 
 // What a decision or an entry is about.

@@ -1,7 +1,7 @@
 // The figures that a component is depreciated by, and the charge that they give for one month.
 import time { YearMonth }
 import ./calendar { Period, period_count, period_of }
-import ./money { Amount, SignedAmount }
+import ./money { Amount, Money, SignedAmount }
 import ./refusal { Problem }
 
 pub type Method = straight_line | sum_of_years_digits | declining_150 | double_declining
@@ -19,6 +19,8 @@ pub data Terms {
 // The first period after the component's life.
 pub fn Terms.end(self) -> Int { period_of(@start) + @life_months }
 
+pub spec fn Terms.depreciable(self) -> Money { @cost - @salvage }
+
 pub fn Terms.validate(self) {
   if @salvage > @cost { fail Problem.salvage_above_cost }
   if @end() > period_count { fail Problem.past_the_calendar }
@@ -27,6 +29,10 @@ pub fn Terms.validate(self) {
 // A charge depends only on where the component stands, and not on how it got there. So later
 // months make up for rounding, and a schedule can be picked up in any month, under any terms.
 pub fn Terms.charge(self, period: Period, book_value: SignedAmount) -> Amount {
+  // No charge passes the salvage value, and the life's last month reaches it.
+  claim result <= max(book_value - @salvage, 0)
+  claim if period >= @end() - 1 { result == max(book_value - @salvage, 0) }
+
   if period < period_of(@start) or book_value <= @salvage { return 0 }
 
   remaining: Amount = book_value - @salvage
