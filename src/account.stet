@@ -62,6 +62,25 @@ pub fn Account.book(edit self, event: Event, policy: Policy) {
 fn Account.apply(edit self, event: Event, policy: Policy) {
   require @now == max(period_of(event.month), @opened)
 
+  // An estimate changes no earlier charge and no disposal, and is never caught up itself. At most,
+  // a new salvage value brings forward the catch-up of an error that was there before it.
+  claim @schedule == old @schedule
+  claim if event.change is :estimate(estimate) {
+    @disposals == old @disposals
+      and (@catch_ups == old @catch_ups
+        or (estimate.salvage is not none
+          and @position.depreciation == (old @history).replay(@now).depreciation
+          and @position.depreciation != old @position.depreciation))
+  }
+
+  // A removal's gain is its proceeds, less the book value.
+  claim if succeeds and event.change is :removal(removal) {
+    @history.removed == period_of(event.month)
+      and @disposals.size == old @disposals.size + 1
+      and @disposals[@disposals.size - 1].gain
+        == removal.proceeds - @position.terms.cost + @position.depreciation
+  }
+
   if event.change is :estimate(estimate) and estimate.salvage is some(salvage) {
     @clear_stranded_error(salvage, policy)
   }

@@ -41,6 +41,16 @@ pub fn Policy.is_credit_an_error(self, age: Int) -> Bool {
 // whether the schedule could still end on the salvage value if that were left alone. It can't after
 // a removal, so there materiality doesn't come into it.
 pub fn Policy.judge(self, nature: Nature, misstatement: Money, can_spread: Bool) -> Reason {
+  claim if nature is :estimate { result.treatment is :future_only }
+  claim if nature is :error and can_spread {
+    (result.treatment is :corrects_history)
+      == (misstatement >= @materiality or misstatement <= -@materiality)
+  }
+
+  claim if nature is not :estimate and misstatement != 0 and not can_spread {
+    result.treatment is :corrects_history
+  }
+
   reason_for(nature, misstatement.abs() >= @materiality, misstatement != 0 and not can_spread)
 }
 
