@@ -29,6 +29,17 @@ pub type Account {
     every row in @schedule { period_of(row.month) < removed }
   }
 
+pub spec fn Account.is_removed(self) -> Bool { @history.removed is not none }
+
+pub spec fn Account.estimates_salvage(self) -> Bool { @history.estimates_salvage() }
+
+// Only a removal or a new salvage value can keep a schedule from ending on the depreciable cost.
+pub spec fn Account.is_on_course(self) -> Bool {
+  @is_removed()
+    or @estimates_salvage()
+    or @position.depreciation <= @position.terms.depreciable() == @history.depreciable()
+}
+
 pub fn Account.open(take history: History, postings: [Posting], open: Period) -> Account {
   posted = posted_total(postings, open)
   position = Position { terms: history.latest_terms(), depreciation: posted }
@@ -49,12 +60,22 @@ fn posted_total(postings: [Posting], open: Period) -> SignedAmount {
 
 // Posted charges that differ from those that were due are an error, though no event reports it.
 pub fn Account.review_postings(edit self, policy: Policy) {
+  claim if succeeds { @is_on_course() }
+  claim @history == old @history
+
   due = @history.replay(@now)
-  if due.depreciation != @position.depreciation { @settle(:posted_charges, :error, due, policy) }
+  if due != @position { @settle(:posted_charges, :error, due, policy) }
 }
 
 // Schedules the charges up to a new event, and books it. Events have to come in order of time.
 pub fn Account.book(edit self, event: Event, policy: Policy) {
+  claim if succeeds {
+    @estimates_salvage() == ((old self).estimates_salvage() or event.estimates_salvage())
+  }
+
+  claim if succeeds and (event.change is :removal(_) or (old self).is_removed()) { @is_removed() }
+  claim if succeeds and (old self).is_on_course() { @is_on_course() }
+
   @advance(event.booking_period(@opened))
   @apply(event, policy)
 }
@@ -159,6 +180,9 @@ fn Account.advance(edit self, until: Int) {
 pub fn Account.finish(take self, asset: Str, component: Str) -> Reworked {
   claim result.adds_up() and result.is_finished() and result.stops_at_removal()
   claim result.starts_in(old @opened)
+  claim if (old self).is_on_course() and not (old self).estimates_salvage() {
+    result.ends_on_salvage()
+  }
 
   @advance(max(@position.terms.end(), @now + 1))
   Reworked {

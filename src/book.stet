@@ -101,6 +101,10 @@ pub fn Event.is_removal_before(self, period: Period) -> Bool {
   @change is :removal(_) and period_of(@month) < period
 }
 
+pub spec fn Event.estimates_salvage(self) -> Bool {
+  @change is :estimate(estimate) and estimate.salvage is not none
+}
+
 pub fn Event.refusal(self, problem: Problem) -> Refusal {
   Refusal { subject: :event(@id), problem }
 }

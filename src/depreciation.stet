@@ -41,11 +41,17 @@ fn rework(record: Record, policy: Policy, open: Period) -> Reworked {
     result.posted == record.component.posted.sum(posting => posting.amount)
   }
 
+  claim if succeeds and not record.estimates_salvage() { result.ends_on_salvage() }
+
   var account = open_account(record, policy, open) catch Problem(problem) {
     fail Refusal { subject: :component(record.asset, record.component.id), problem }
   }
 
-  for event in record.new_events {
+  for at, event in record.new_events {
+    invariant account.is_on_course()
+      or record.new_events[at..].any(later => later.change is :removal(_))
+    invariant record.estimates_salvage() or not account.estimates_salvage()
+
     account.book(event, policy) catch problem { fail event.refusal(problem) }
   }
 
@@ -56,6 +62,8 @@ fn open_account(record: Record, policy: Policy, open: Period) -> Account {
   // These events' entries are in the ledger already, so they only shape what was due.
   var history = History.new(record.component.terms)
   for event in record.booked_events {
+    invariant record.estimates_salvage() or not history.estimates_salvage()
+
     _ = history.record(event, event.booking_period(open), policy) catch problem {
       fail event.refusal(problem)
     }

@@ -1,7 +1,7 @@
 // A component's past as it should have been, whatever was posted.
 import ./book { Estimate, Event }
 import ./calendar { Period, period_of }
-import ./money { Amount }
+import ./money { Amount, Money }
 import ./policy { Nature, Policy }
 import ./position { Position }
 import ./refusal { Problem }
@@ -17,6 +17,17 @@ pub type History {
 type Step { from: Period, change: StepChange }
 type StepChange = estimate(Estimate) | credit(Amount)
 
+pub spec fn History.estimates_salvage(self) -> Bool {
+  @steps.any(step => step.change is :estimate(estimate) and estimate.salvage is not none)
+}
+
+// The depreciable cost, so long as the salvage value is the original one.
+pub spec fn History.depreciable(self) -> Money { @original.depreciable() - credited(@steps) }
+
+spec fn credited(steps: [Step]) -> Money {
+  steps.sum(step => if step.change is :credit(amount) { Money(amount) } else { Money(0) })
+}
+
 pub fn History.new(original: Terms) -> History {
   original.validate()
   History { original }
@@ -26,6 +37,14 @@ pub fn History.new(original: Terms) -> History {
 // rewrites the history from its beginning, even one that turns out to be immaterial. That way it's
 // still counted when the next error is weighed.
 pub fn History.record(edit self, event: Event, booked: Period, policy: Policy) -> Nature {
+  claim @estimates_salvage() == ((old self).estimates_salvage() or event.estimates_salvage())
+    or fails
+  claim if event.change is :estimate(_) { @depreciable() == (old self).depreciable() }
+  claim if succeeds { (result is :estimate) == (event.change is :estimate(_)) }
+  claim if succeeds and event.change is :removal(_) { @removed == period_of(event.month) }
+  claim @removed == old @removed
+    or (event.change is :removal(_) and @removed == period_of(event.month))
+
   dated = period_of(event.month)
   age = dated - period_of(@original.start)
   nature: Nature = match event.change {
@@ -54,7 +73,7 @@ pub fn History.record(edit self, event: Event, booked: Period, policy: Policy) -
     }
   }
 
-  @latest_terms().validate()
+  _ = @latest_terms()  // This fails if the event leaves terms that make no sense.
   nature
 }
 
@@ -63,9 +82,18 @@ pub fn History.latest_terms(self) -> Terms { @replay(0).terms }
 // Where the component would stand if every period before `until` had been charged correctly. The
 // terms are the latest ones.
 pub fn History.replay(self, until: Period) -> Position {
+  claim if succeeds and not @estimates_salvage() {
+    result.depreciation <= result.terms.depreciable() == @depreciable()
+  }
+
   stop = min(until, @removed else until)
   var position = Position { terms: @original, depreciation: 0 }, now: Period = 0
-  for step in @steps {
+  for at, step in @steps {
+    invariant if not @estimates_salvage() {
+      position.terms.depreciable() == @original.depreciable() - credited(@steps[..at])
+        and position.depreciation <= max(position.terms.depreciable(), 0)
+    }
+
     charge_between(edit position, now, min(step.from, stop))
     now = step.from
     match step.change {
@@ -75,10 +103,14 @@ pub fn History.replay(self, until: Period) -> Position {
   }
 
   charge_between(edit position, now, stop)
+  position.terms.validate()
   position
 }
 
 fn charge_between(edit position: Position, from: Period, until: Period) {
+  claim position.terms == old position.terms
+  claim position.depreciation <= max(old position.depreciation, position.terms.depreciable())
+
   for period in max(from, period_of(position.terms.start))..until {
     if position.remaining() == 0 { break }
     _ = position.charge(period)

@@ -11,6 +11,11 @@ pub data Record {
   new_events: List<Event> = [],
 }
 
+pub spec fn Record.estimates_salvage(self) -> Bool {
+  @booked_events.any(event => event.estimates_salvage())
+    or @new_events.any(event => event.estimates_salvage())
+}
+
 // Records by asset, and then by component.
 type Register { assets: Map<Text, Map<Text, Record>> = Map() }
 

@@ -40,6 +40,10 @@ pub spec fn Reworked.is_finished(self) -> Bool {
   @removed is not none or @final_book_value <= @terms.salvage
 }
 
+pub spec fn Reworked.ends_on_salvage(self) -> Bool {
+  @removed is not none or @final_book_value == @terms.salvage
+}
+
 pub spec fn Reworked.stops_at_removal(self) -> Bool {
   removed = @removed else return true
   every row in @schedule { period_of(row.month) < period_of(removed) }
