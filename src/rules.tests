@@ -1,13 +1,15 @@
 // The rules in NOTES.md, tried on generated stories. These tests look only at books and revisions,
 // as a bookkeeper would, and know nothing of how the figures are worked out.
 import time { YearMonth }
-import ./book { Book, Posting }
+import ./book { Book, Change, Posting }
 import ./depreciation
-import ./helpers { roof }
+import ./helpers { and_then, depot, roof }
+import ./money { SignedAmount }
+import ./policy { Policy }
 import ./refusal { Refusal }
 import ./revision { Reworked }
 import ./stories { Cents, Dated, Figures, Happening, Months, Story, calendar_month }
-import ./terms { Method }
+import ./terms { Method, Terms }
 
 fn is_accepted(book: Book) -> Bool {
   _ = depreciation.revise(book) catch Refusal(_) { return false }
@@ -128,4 +130,27 @@ test "whatever was posted and whatever is immaterial, a schedule ends where it s
 
   expect roof(story.book(timeline)).final_book_value
     == roof(Story { ..story, posted: 0, materiality: 0 }.book(timeline)).final_book_value
+}
+
+test "figures from the whole of their ranges are reworked or refused, without a panic" (
+  terms: Terms,
+  policy: Policy,
+  closed: YearMonth,
+  amount: SignedAmount,
+  changes: List<(YearMonth, Change)>,
+) {
+  var book = Book {
+    ..depot(terms, [Posting { month: closed, amount }]),
+    closed_through: closed,
+    policy,
+  }
+
+  for (month, change) in changes.first_items(4) {
+    longer = and_then(book, "{month}", change)
+    if is_accepted(longer) { book = longer }
+  }
+
+  if is_accepted(book) {
+    expect 0 <= roof(book).final_book_value <= roof(book).terms.cost
+  }
 }
