@@ -156,6 +156,8 @@ fn Account.write_off(edit self, cause: Cause, cost: Money, depreciation: Money, 
 fn Account.advance(edit self, until: Int) {
   require @now <= until <= period_count
 
+  claim @schedule.size >= old @schedule.size and @schedule[..old @schedule.size] == old @schedule
+
   // Charges never take the book value below the salvage value, or any further below it.
   claim @position.depreciation <= max(old @position.depreciation, @position.terms.depreciable())
   claim @position.terms == old @position.terms
