@@ -4,7 +4,10 @@
 - **What if a new salvage estimate is above the book value?** Two rules meet here. Ending on exactly
   the new depreciable cost would mean taking back earlier charges, which an estimate may never do.
   So the charges stop, and the book value stays where it is, under the new salvage value, as in
-  IAS 16. This is the one case where a schedule doesn't end on the salvage value.
+  IAS 16. This is the one case where a finished schedule doesn't end on the salvage value.
+- **May a small error be caught up because of an estimate?** If a new salvage value stops the charges
+  that were absorbing an immaterial error, that error is caught up first, under the old terms. It's
+  reported against the posted charges. Otherwise the books would never come right.
 - **What does a policy hold?** The spec doesn't say. Here it has a materiality threshold for errors,
   and a rule for supplier credits. No policy can make an estimate correct history.
 - **Where does a catch-up go?** It's one amount, booked in an open month. It isn't split by
@@ -17,3 +20,31 @@
 4. A removed component stops depreciating, while the rest of the asset continues.
 5. After a catch-up, the books stand where they would have if the error had never been made.
 6. Nothing is booked twice, or into a closed month.
+
+## Other rules
+- Periods are whole months. The start month is charged in full, and the month of a removal isn't.
+- A month's charge is a share of what's left, rounded half up, so straight-line charges can differ by
+  a cent. A month with no charge has no row.
+- Declining balance compounds monthly, at 150% or 200% of one over the whole life in months. It
+  switches to straight line once that's more.
+- Sum of the years' digits counts years back from the end of the life, so a part year comes first.
+- An event takes effect before its month's charge. One that's dated in a closed month is booked in
+  the open month, and one that's dated later is booked then, as a forecast.
+- Events go by the month that they're booked in, then by their own month, then by their place in the
+  list. A replacement can have events only after the removal that brings it in.
+- If a new life is already over, what's left is charged in the event's month.
+- What was due is worked out with corrected terms, but with each estimate only from the month that it
+  was booked in. A correction doesn't override a later estimate or undo a credit.
+- Materiality is weighed against a component's whole difference between due and charged, so small
+  errors add up. One that's being spread is reported in each run until it's gone.
+- An error of any size is caught up if the component is removed, its life is over, or the book value
+  (as charged or as due) is under the salvage value or above the cost.
+- A credit for the future takes back the part that's more than what's left to depreciate.
+- A removal first catches up any difference, such as charges that were posted after it, and then
+  works out the gain. A later correction or credit gives another disposal entry with the differences.
+- Booked credits are judged by the policy that's supplied now, so changing that rule shows up as a
+  difference in the posted charges.
+- The whole book is refused for an id that's unknown or used twice, a salvage value above the cost,
+  credits above the cost, a posting or a `booked_in` in a month that isn't closed, a `booked_in`
+  before its event, a removal before the start, an estimate or a removal after a removal, or a life
+  that runs past the year 9999. The command also refuses a field that it doesn't know.
