@@ -35,6 +35,8 @@
 - If a new life is already over, what's left is charged in the event's month.
 - What was due is worked out with corrected terms, but with each estimate only from the month that it
   was booked in. A correction doesn't override a later estimate or undo a credit.
+- The policy's window for credits is counted from the corrected start. So correcting a start can turn
+  an earlier credit into an error, or the other way, and the correction's catch-up includes that.
 - Materiality is weighed against a component's whole difference between due and charged, so small
   errors add up. One that's being spread is reported in each run until it's gone.
 - An error of any size is caught up if the component is removed, its life is over, or the book value

@@ -108,7 +108,7 @@ fn Account.apply(edit self, event: Event, policy: Policy) {
 
   cause = Cause.event(event.id)
   before = @position
-  nature = @history.record(event, @now, policy)
+  nature = @history.record(event, @now)
   @settle(cause, nature, @history.replay(@now), policy)
 
   if event.change is :removal(removal) {

@@ -60,11 +60,11 @@ fn rework(record: Record, policy: Policy, open: Period) -> Reworked {
 
 fn open_account(record: Record, policy: Policy, open: Period) -> Account {
   // These events' entries are in the ledger already, so they only shape what was due.
-  var history = History.new(record.component.terms)
+  var history = History.new(record.component.terms, policy)
   for event in record.booked_events {
     invariant record.estimates_salvage() or not history.estimates_salvage()
 
-    _ = history.record(event, event.booking_period(open), policy) catch problem {
+    _ = history.record(event, event.booking_period(open)) catch problem {
       fail event.refusal(problem)
     }
   }

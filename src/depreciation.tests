@@ -284,6 +284,19 @@ test "the window goes by a credit's date, and not by when it's booked" {
   expect catch_ups(roof(book)) == [-120]
 }
 
+test "a corrected start moves the window, for a credit that came before the correction too" {
+  // September is the ninth month as first recorded, and the eighth in truth.
+  true_start = Change.correction(Correction { start: month("2026-02") })
+  moved_in = roof(and_then(and_then(depot(), "2026-09", credit(240)), "2026-09", true_start))
+  expect reasons(moved_in) == [:credit_for_future, :material_error]
+  expect catch_ups(moved_in) == [-240] and charges(moved_in)[2..] == [80; 5]
+
+  // August is the eighth month as first recorded, and the ninth in truth.
+  earlier = Change.correction(Correction { start: month("2025-12") })
+  moved_out = roof(and_then(and_then(depot(), "2026-08", credit(240)), "2026-08", earlier))
+  expect catch_ups(moved_out) == [-140, 240] and charges(moved_out)[1..] == [40; 4]
+}
+
 test "a small credit is spread even inside the window" {
   expect reasons(roof(and_then(depot(), "2026-07", credit(60)))) == [:immaterial_error]
 }

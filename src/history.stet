@@ -8,14 +8,15 @@ import ./refusal { Problem }
 import ./terms { Terms }
 
 pub type History {
+  policy: Policy,
   original: Terms,
   steps: List<Step> = [],                // In order of time.
   pub readonly removed: Period? = none,  // The first period that isn't charged, after a removal.
 }
 
-// A change that holds from one period on.
+// A change that holds from one period on, unless it's a credit that counts as an error.
 type Step { from: Period, change: StepChange }
-type StepChange = estimate(Estimate) | credit(Amount)
+type StepChange = estimate(Estimate) | credit(amount: Amount, dated: Period)
 
 pub spec fn History.estimates_salvage(self) -> Bool {
   @steps.any(step => step.change is :estimate(estimate) and estimate.salvage is not none)
@@ -24,19 +25,32 @@ pub spec fn History.estimates_salvage(self) -> Bool {
 // The depreciable cost, so long as the salvage value is the original one.
 pub spec fn History.depreciable(self) -> Money { @original.depreciable() - credited(@steps) }
 
-spec fn credited(steps: [Step]) -> Money {
-  steps.sum(step => if step.change is :credit(amount) { Money(amount) } else { Money(0) })
+spec fn credited(steps: [Step]) -> Money { steps.sum(step => step.credit()) }
+
+spec fn Step.credit(self) -> Money {
+  if @change is :credit(amount, _) { amount } else { 0 }
 }
 
-pub fn History.new(original: Terms) -> History {
+// The part of the credits in `steps` that counts as errors.
+spec fn History.overpaid(self, steps: [Step]) -> Money {
+  steps.sum(step => if @is_error(step) { step.credit() } else { Money(0) })
+}
+
+pub fn History.new(original: Terms, policy: Policy) -> History {
   original.validate()
-  History { original }
+  History { policy, original }
+}
+
+// This is asked afresh at each replay, since a corrected start moves the policy's window.
+fn History.is_error(self, step: Step) -> Bool {
+  step.change is :credit(_, dated)
+    and @policy.is_credit_an_error(dated - period_of(@original.start))
 }
 
 // Adds an event that's booked in the period `booked`, and says what kind of change it is. An error
 // rewrites the history from its beginning, even one that turns out to be immaterial. That way it's
 // still counted when the next error is weighed.
-pub fn History.record(edit self, event: Event, booked: Period, policy: Policy) -> Nature {
+pub fn History.record(edit self, event: Event, booked: Period) -> Nature {
   claim @estimates_salvage() == ((old self).estimates_salvage() or event.estimates_salvage())
     or fails
   claim if event.change is :estimate(_) { @depreciable() == (old self).depreciable() }
@@ -46,7 +60,6 @@ pub fn History.record(edit self, event: Event, booked: Period, policy: Policy) -
     or (event.change is :removal(_) and @removed == period_of(event.month))
 
   dated = period_of(event.month)
-  age = dated - period_of(@original.start)
   nature: Nature = match event.change {
     :estimate(estimate) => {
       if @removed is not none { fail Problem.already_removed }
@@ -57,17 +70,14 @@ pub fn History.record(edit self, event: Event, booked: Period, policy: Policy) -
       @original = correction.applied_to(@original)
       :error
     }
-    :supplier_credit(credit) if policy.is_credit_an_error(age) => {
-      @steps.insert(0, Step { from: 0, change: :credit(credit.amount) })
-      :error
-    }
     :supplier_credit(credit) => {
-      @steps.push(Step { from: booked, change: :credit(credit.amount) })
-      :future_credit
+      step = Step { from: booked, change: :credit(credit.amount, dated) }
+      @steps.push(step)
+      if @is_error(step) { :error } else { :future_credit }
     }
     :removal(_) => {
       if @removed is not none { fail Problem.already_removed }
-      if age < 0 { fail Problem.removed_before_start }
+      if dated < period_of(@original.start) { fail Problem.removed_before_start }
       @removed = dated
       if dated < booked { :late_removal } else { :removal }
     }
@@ -87,24 +97,44 @@ pub fn History.replay(self, until: Period) -> Position {
   }
 
   stop = min(until, @removed else until)
-  var position = Position { terms: @original, depreciation: 0 }, now: Period = 0
+  var position = @opening_position(), now: Period = 0
   for at, step in @steps {
     invariant if not @estimates_salvage() {
-      position.terms.depreciable() == @original.depreciable() - credited(@steps[..at])
+      position.terms.depreciable()
+          == @original.depreciable() - @overpaid(@steps[at..]) - credited(@steps[..at])
         and position.depreciation <= max(position.terms.depreciable(), 0)
     }
 
+    if @is_error(step) { continue }
     charge_between(edit position, now, min(step.from, stop))
     now = step.from
     match step.change {
       :estimate(estimate) => position.terms = estimate.applied_to(position.terms)
-      :credit(amount) => position.credit(amount)
+      :credit(amount, _) => position.credit(amount)
     }
   }
 
   charge_between(edit position, now, stop)
   position.terms.validate()
   position
+}
+
+// A credit that counts as an error was never part of the cost.
+fn History.opening_position(self) -> Position {
+  claim if succeeds {
+    result.terms == Terms { ..@original, cost: result.terms.cost }
+      and result.terms.cost == @original.cost - @overpaid(@steps)
+      and result.depreciation == 0
+  }
+
+  var terms = @original
+  for step in @steps {
+    if step.change is :credit(amount, _) and @is_error(step) {
+      terms.cost = Amount.of(terms.cost - amount) else fail Problem.credits_above_cost
+    }
+  }
+
+  Position { terms, depreciation: 0 }
 }
 
 fn charge_between(edit position: Position, from: Period, until: Period) {

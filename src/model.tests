@@ -54,7 +54,7 @@ fn is_error(story: Story, known: [Dated], at: Int) -> Bool {
     :credit(_) => match story.window {
       :always => true
       :not_at_all => false
-      :months(months) => known[at].month < first_recorded(story, known[..at]).start + months
+      :months(months) => known[at].month < first_recorded(story, known).start + months
     }
     else => false
   }
@@ -142,7 +142,8 @@ fn expected_entries(story: Story, timeline: [Dated]) -> Entries {
       }
 
       before = state
-      catch_up = state.revise(story, timeline[..at + 1], month, is_error(story, timeline, at))
+      catch_up =
+        state.revise(story, timeline[..at + 1], month, is_error(story, timeline[..at + 1], at))
       entries.catch_ups.push((month, catch_up))
       if dated.happening is :sale(proceeds) {
         entries.gains.push((month, proceeds - state.cost + state.charged))

@@ -1,14 +1,14 @@
 // The rules in NOTES.md, tried on generated stories. These tests look only at books and revisions,
 // as a bookkeeper would, and know nothing of how the figures are worked out.
 import time { YearMonth }
-import ./book { Book, Change, Posting }
+import ./book { Book, Change, Event, Posting }
 import ./depreciation
-import ./helpers { and_then, depot, roof }
+import ./helpers { and_then, depot, gains, roof }
 import ./money { SignedAmount }
 import ./policy { Policy }
 import ./refusal { Refusal }
 import ./revision { Reworked }
-import ./stories { Cents, Dated, Figures, Happening, Months, Story, calendar_month }
+import ./stories { Cents, Dated, Figures, Gap, Happening, Months, Story, calendar_month }
 import ./terms { Method, Terms }
 
 fn is_accepted(book: Book) -> Bool {
@@ -111,6 +111,62 @@ test "after a catch-up, the schedule is as if the error had never been made" (
   expect roof(corrected).schedule.filter(row => row.month >= calendar_month(month))
     == roof(Story { ..strict, figures: truth }.book([])).schedule
       .filter(row => row.month >= calendar_month(month))
+}
+
+// The same book with no error ever made: its corrections, and the credits that count as errors, are
+// in the terms from the first. Nothing is immaterial, so the postings are put right at once.
+fn recorded_rightly(take book: Book) -> Book {
+  edit terms = book.assets[0].components[0].terms
+  for event in book.events {
+    if event.change is :correction(correction) { terms = correction.applied_to(terms) }
+  }
+
+  var kept = List<Event>()
+  for event in book.events {
+    is_early = match book.policy.supplier_credits {
+      :correct_history => true
+      :future_only => false
+      :correct_within_months(months) => terms.start.months_until(event.month) < months
+    }
+
+    match event.change {
+      :correction(_) => {}
+      :supplier_credit(credit) if is_early => terms.cost -= credit.amount
+      else => kept.push(event)
+    }
+  }
+
+  Book { ..book, events: kept, policy: Policy { ..book.policy, materiality: 0 } }
+}
+
+test "after a catch-up, a book with other events stands as if it had been recorded rightly" (
+  story: Story,
+  truth: Figures,
+  gap: Gap,
+  window: Months,
+) {
+  told = Story { ..story, window: each(story.window, :months(window)) }
+  timeline = accepted_timeline(told)
+  last = Dated { month: (timeline.last()?.month else 0) + gap, happening: :true_figures(truth) }
+  book = told.book(timeline + [last])
+  if not is_accepted(book) or not is_accepted(recorded_rightly(book)) { return }
+
+  corrected = roof(book)
+  right = roof(recorded_rightly(book))
+  expect corrected.terms == right.terms and corrected.final_book_value == right.final_book_value
+  expect gains(corrected).sum(gain => gain) == gains(right).sum(gain => gain)
+
+  decision = corrected.decisions[corrected.decisions.size - 1]
+  if decision.treatment is :future_only { return }
+  expected = right.schedule.filter(row => row.month >= decision.month)
+  expect corrected.schedule.filter(row => row.month >= decision.month) == expected
+
+  // It's the same if the other events were booked in an earlier run.
+  if last.month > story.closed + 1 {
+    var next_run = closed_through(told.book(timeline), calendar_month(last.month - 1))
+    next_run.events.push(book.events[timeline.size])
+    expect roof(next_run).schedule == expected
+  }
 }
 
 test "once a revision is posted, the next run books nothing twice" (story: Story, months: Months) {
