@@ -48,5 +48,6 @@
   difference in the posted charges.
 - The whole book is refused for an id that's unknown or used twice, a salvage value above the cost,
   credits above the cost, a posting or a `booked_in` in a month that isn't closed, a `booked_in`
-  before its event, a removal before the start, an estimate or a removal after a removal, or a life
-  that runs past the year 9999. The command also refuses a field that it doesn't know.
+  before its event, a removal before the start (even a corrected one), an estimate or a removal after
+  a removal, or a life that runs past the year 9999. The command also refuses a field that it doesn't
+  know.

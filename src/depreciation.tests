@@ -390,6 +390,15 @@ test "a component is removed once, after its start, and then has no future to es
   }
 }
 
+test "a start can't be corrected to after the removal" {
+  removed = and_then(depot(), "2026-07", sale(0))
+  same_month = and_then(removed, "2026-08", :correction(Correction { start: month("2026-07") }))
+  expect catch_ups(roof(same_month)) == [-600]
+  expect revise(and_then(removed, "2026-08", :correction(Correction {
+    start: month("2026-08"),
+  }))) fails Refusal { subject: :event("E2"), problem: :removed_before_start }
+}
+
 // Replacements
 
 fn replacement(start: Str) -> Change {

@@ -77,10 +77,13 @@ pub fn History.record(edit self, event: Event, booked: Period) -> Nature {
     }
     :removal(_) => {
       if @removed is not none { fail Problem.already_removed }
-      if dated < period_of(@original.start) { fail Problem.removed_before_start }
       @removed = dated
       if dated < booked { :late_removal } else { :removal }
     }
+  }
+
+  if @removed is some(removed) and removed < period_of(@original.start) {
+    fail Problem.removed_before_start
   }
 
   _ = @latest_terms()  // This fails if the event leaves terms that make no sense.

@@ -100,9 +100,9 @@ fn makes_sense(story: Story, known: [Dated]) -> Bool {
   last = known.last() else return story.figures.salvage <= story.figures.cost
   state = ideal(story, known, booked_in(story, last))
   is_sold = sold_in(known[..known.size - 1]) is not none
+  if sold_in(known) is some(month) and month < state.start { return false }
   state.salvage <= state.cost and match last.happening {
-    :sale(_) => not is_sold and last.month >= state.start
-    :new_life(_) | :new_salvage(_) | :new_method(_) => not is_sold
+    :sale(_) | :new_life(_) | :new_salvage(_) | :new_method(_) => not is_sold
     else => true
   }
 }
