@@ -17,7 +17,8 @@
 1. A changed estimate never alters earlier periods.
 2. Depreciation never takes a component below its salvage value.
 3. A finished schedule uses up the depreciable cost to the cent.
-4. A removed component stops depreciating, while the rest of the asset continues.
+4. A removed component stops depreciating, in its schedule and in its catch-ups, while the rest of
+   the asset continues.
 5. After a catch-up, the books stand where they would have if the error had never been made.
 6. Nothing is booked twice, or into a closed month.
 
@@ -44,6 +45,8 @@
 - A credit for the future takes back the part that's more than what's left to depreciate.
 - A removal first catches up any difference, such as charges that were posted after it, and then
   works out the gain. A later correction or credit gives another disposal entry with the differences.
+- If a removal is reported late, the events that are dated before it are caught up only as far as the
+  removal. Charges that were posted after it are part of the difference that they find.
 - Booked credits are judged by the policy that's supplied now, so changing that rule shows up as a
   difference in the posted charges.
 - The whole book is refused for an id that's unknown or used twice, a salvage value above the cost,

@@ -59,8 +59,12 @@ fn rework(record: Record, policy: Policy, open: Period) -> Reworked {
 }
 
 fn open_account(record: Record, policy: Policy, open: Period) -> Account {
+  late_removal = record.new_events
+    .first_where(event => event.is_removal_before(open))
+    .map(event => period_of(event.month))
+  var history = History.new(record.component.terms, policy, late_removal)
+
   // These events' entries are in the ledger already, so they only shape what was due.
-  var history = History.new(record.component.terms, policy)
   for event in record.booked_events {
     invariant record.estimates_salvage() or not history.estimates_salvage()
 
@@ -73,9 +77,7 @@ fn open_account(record: Record, policy: Policy, open: Period) -> Account {
 
   // Charges were right to stop at a removal, so a late one checks the postings against its own
   // date.
-  if not record.new_events.any(event => event.is_removal_before(open)) {
-    account.review_postings(policy)
-  }
+  if late_removal is none { account.review_postings(policy) }
 
   account
 }

@@ -362,6 +362,16 @@ test "charges that stopped at a late removal aren't an error" {
   expect reasons(reworked) == [:removal] and gains(reworked) == [-800]
 }
 
+test "an event before a late removal is caught up only as far as the removal" {
+  stopped = depot(posted: postings(4, 100))
+  corrected = roof(and_then(and_then(stopped, "2026-03", true_cost(1800)), "2026-05", sale(0)))
+  expect catch_ups(corrected) == [200] and gains(corrected) == [-1200]
+  credited = roof(and_then(and_then(stopped, "2026-03", credit(240)), "2026-05", sale(0)))
+  expect catch_ups(credited) == [-80] and gains(credited) == [-640]
+  estimated = roof(and_then(and_then(stopped, "2026-03", new_salvage(900)), "2026-05", sale(0)))
+  expect estimated.catch_ups.is_empty() and gains(estimated) == [-800]
+}
+
 test "an error that was being spread is caught up at the removal, and kept out of the gain" {
   reworked = roof(and_then(depot(posted: postings(6, 95)), "2026-09", sale(400)))
   expect reasons(reworked) == [:immaterial_error, :cannot_be_spread]

@@ -12,6 +12,7 @@ pub type History {
   original: Terms,
   steps: List<Step> = [],                // In order of time.
   pub readonly removed: Period? = none,  // The first period that isn't charged, after a removal.
+  late_removal: Period?,                 // The same, known ahead if the removal is reported late.
 }
 
 // A change that holds from one period on, unless it's a credit that counts as an error.
@@ -36,9 +37,11 @@ spec fn History.overpaid(self, steps: [Step]) -> Money {
   steps.sum(step => if @is_error(step) { step.credit() } else { Money(0) })
 }
 
-pub fn History.new(original: Terms, policy: Policy) -> History {
+// A removal in a closed month is booked after the events that are dated before it. It has happened
+// already, though, so their catch-ups have to stop at it too.
+pub fn History.new(original: Terms, policy: Policy, late_removal: Period?) -> History {
   original.validate()
-  History { policy, original }
+  History { policy, original, late_removal }
 }
 
 // This is asked afresh at each replay, since a corrected start moves the policy's window.
@@ -99,7 +102,7 @@ pub fn History.replay(self, until: Period) -> Position {
     result.depreciation <= result.terms.depreciable() == @depreciable()
   }
 
-  stop = min(until, @removed else until)
+  stop = min(until, @removed else @late_removal else until)
   var position = @opening_position(), now: Period = 0
   for at, step in @steps {
     invariant if not @estimates_salvage() {

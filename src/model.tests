@@ -66,8 +66,9 @@ fn sold_in(known: [Dated]) -> Int? {
 
 fn booked_in(story: Story, dated: Dated) -> Int { max(dated.month, story.closed + 1) }
 
-// Where the component should stand in the month `now`, before its charge.
-fn ideal(story: Story, known: [Dated], now: Int) -> State {
+// Where the component should stand in the month `now`, before its charge. No month from `stop` on
+// is charged, even if the sale isn't among the known events yet.
+fn ideal(story: Story, known: [Dated], now: Int, stop: Int?) -> State {
   var state = first_recorded(story, known)
   for at, dated in known {
     if dated.happening is :credit(cents) and is_error(story, known, at) { state.cost -= cents }
@@ -89,7 +90,7 @@ fn ideal(story: Story, known: [Dated], now: Int) -> State {
       }
     }
 
-    if month < (sold_in(known) else now) { state.charged += state.charge(month) }
+    if month < min(now, stop else now) { state.charged += state.charge(month) }
   }
 
   state
@@ -98,7 +99,7 @@ fn ideal(story: Story, known: [Dated], now: Int) -> State {
 // Whether the last of the events can follow the others.
 fn makes_sense(story: Story, known: [Dated]) -> Bool {
   last = known.last() else return story.figures.salvage <= story.figures.cost
-  state = ideal(story, known, booked_in(story, last))
+  state = ideal(story, known, booked_in(story, last), sold_in(known))
   is_sold = sold_in(known[..known.size - 1]) is not none
   if sold_in(known) is some(month) and month < state.start { return false }
   state.salvage <= state.cost and match last.happening {
@@ -108,8 +109,9 @@ fn makes_sense(story: Story, known: [Dated]) -> Bool {
 }
 
 // Brings in the latest figures, and returns the catch-up.
-fn State.revise(edit self, story: Story, known: [Dated], now: Int, is_an_error: Bool) -> Int {
-  due = ideal(story, known, now)
+fn State.revise(edit self, story: Story, known: [Dated], now: Int, stop: Int?) -> Int {
+  due = ideal(story, known, now, stop)
+  is_an_error = known.is_empty() or is_error(story, known, known.size - 1)
   self = State { ..due, charged: @charged }
   if known.last()?.happening is some(:new_life(_) | :new_salvage(_) | :new_method(_)) { return 0 }
 
@@ -125,8 +127,9 @@ fn State.revise(edit self, story: Story, known: [Dated], now: Int, is_an_error: 
 fn expected_entries(story: Story, timeline: [Dated]) -> Entries {
   open = story.closed + 1
   var entries = Entries {}, state = State { ..first_recorded(story, []), charged: story.posted }
-  if (sold_in(timeline) else open) >= open {
-    entries.catch_ups.push((open, state.revise(story, [], open, true)))
+  stop = sold_in(timeline)
+  if (stop else open) >= open {
+    entries.catch_ups.push((open, state.revise(story, [], open, stop)))
   }
 
   var is_sold = false
@@ -134,7 +137,7 @@ fn expected_entries(story: Story, timeline: [Dated]) -> Entries {
     for at, dated in timeline {
       if booked_in(story, dated) != month { continue }
       if dated.happening is :new_salvage(salvage) {
-        due = ideal(story, timeline[..at], month).charged
+        due = ideal(story, timeline[..at], month, stop).charged
         if state.cost - max(state.charged, due) < salvage {
           entries.catch_ups.push((month, due - state.charged))
           state.charged = due
@@ -142,8 +145,7 @@ fn expected_entries(story: Story, timeline: [Dated]) -> Entries {
       }
 
       before = state
-      catch_up =
-        state.revise(story, timeline[..at + 1], month, is_error(story, timeline[..at + 1], at))
+      catch_up = state.revise(story, timeline[..at + 1], month, stop)
       entries.catch_ups.push((month, catch_up))
       if dated.happening is :sale(proceeds) {
         entries.gains.push((month, proceeds - state.cost + state.charged))

@@ -4,11 +4,11 @@ import time { YearMonth }
 import ./book { Book, Change, Event, Posting }
 import ./depreciation
 import ./helpers { and_then, depot, gains, roof }
-import ./money { SignedAmount }
+import ./money { Money, SignedAmount }
 import ./policy { Policy }
 import ./refusal { Refusal }
 import ./revision { Reworked }
-import ./stories { Cents, Dated, Figures, Gap, Happening, Months, Story, calendar_month }
+import ./stories { Cents, Dated, Early, Figures, Gap, Happening, Months, Story, calendar_month }
 import ./terms { Method, Terms }
 
 fn is_accepted(book: Book) -> Bool {
@@ -166,6 +166,37 @@ test "after a catch-up, a book with other events stands as if it had been record
     var next_run = closed_through(told.book(timeline), calendar_month(last.month - 1))
     next_run.events.push(book.events[timeline.size])
     expect roof(next_run).schedule == expected
+  }
+}
+
+// All the depreciation that a component has by its removal, going by the first `known` events.
+fn due_at_removal(story: Story, timeline: [Dated], known: Int, sale: Dated) -> Money {
+  events = timeline[..known].filter(dated => dated != sale) + [sale]
+  book = story.book(events.sorted_by(dated => dated.month))
+  if not is_accepted(book) { return 0 }  // By those events, it's removed before its start.
+
+  reworked = roof(book)
+  reworked.terms.cost - reworked.final_book_value
+}
+
+test "no catch-up charges a month from the removal on, however late that's reported" (
+  story: Story,
+  gap: Gap,
+  delay: Early,
+) {
+  var timeline = accepted_timeline(story)
+  if not timeline.any(dated => dated.happening is :sale(_)) {
+    timeline.push(Dated { month: (timeline.last()?.month else 0) + gap, happening: :sale(0) })
+  }
+
+  sale = timeline.first_where(dated => dated.happening is :sale(_)) else panic("there's a sale")
+  told = Story { ..story, closed: each(story.closed, min(sale.month + delay, 8)) }
+  if not is_accepted(told.book(timeline)) { return }
+
+  // A catch-up may know of only some events, but never goes past the removal.
+  dues = List.filled_by(timeline.size + 1, known => due_at_removal(told, timeline, known, sale))
+  for entry in roof(told.book(timeline)).catch_ups {
+    if entry.month >= calendar_month(sale.month) { expect dues.has(entry.due) }
   }
 }
 
