@@ -5,6 +5,7 @@ import ./calendar { Period, month_of, period_of }
 import ./depreciation
 import ./money { Money, SignedAmount }
 import ./policy { Policy, Reason }
+import ./refusal { Refusal }
 import ./revision { Reworked }
 import ./terms { Terms }
 
@@ -36,6 +37,11 @@ pub fn and_then(take book: Book, when: Str, change: Change) -> Book {
   id = "E{book.events.size + 1}"
   book.events.push(Event { id, asset: "depot", component: "roof", month: month(when), change })
   book
+}
+
+pub fn is_accepted(book: Book) -> Bool {
+  _ = depreciation.revise(book) catch Refusal(_) { return false }
+  true
 }
 
 pub fn roof(book: Book) -> Reworked { depreciation.revise(book).components[0] }

@@ -2,29 +2,12 @@
 // as a bookkeeper would, and know nothing of how the figures are worked out.
 import time { YearMonth }
 import ./book { Book, Change, Event, Posting }
-import ./depreciation
-import ./helpers { and_then, depot, gains, roof }
+import ./helpers { and_then, depot, gains, is_accepted, roof }
 import ./money { Money, SignedAmount }
 import ./policy { Policy }
-import ./refusal { Refusal }
 import ./revision { Reworked }
 import ./stories { Cents, Dated, Early, Figures, Gap, Happening, Months, Story, calendar_month }
 import ./terms { Method, Terms }
-
-fn is_accepted(book: Book) -> Bool {
-  _ = depreciation.revise(book) catch Refusal(_) { return false }
-  true
-}
-
-// Leaves out the events that are refused. The model checks that those are the right ones.
-fn accepted_timeline(story: Story) -> List<Dated> {
-  var timeline = List<Dated>()
-  for dated in story.timeline() {
-    if is_accepted(story.book(timeline + [dated])) { timeline.push(dated) }
-  }
-
-  timeline
-}
 
 // Posts what the revision says up to a month, closes that month, and marks the events as booked.
 fn closed_through(take book: Book, month: YearMonth) -> Book {
@@ -66,7 +49,7 @@ test "an estimate changes nothing before its month, and is never what's caught u
   salvage: Cents,
   method: Method,
 ) {
-  timeline = accepted_timeline(story)
+  timeline = story.accepted(story.timeline())
   happening = each<Happening>(:new_life(life), :new_salvage(salvage), :new_method(method))
   with_estimate = story.book(timeline + [Dated { month, happening }])
   if not is_accepted(with_estimate) { return }
@@ -80,7 +63,7 @@ test "an estimate changes nothing before its month, and is never what's caught u
 test "the books balance, and end on the salvage value unless that was raised or it's removed" (
   story: Story,
 ) {
-  timeline = accepted_timeline(story)
+  timeline = story.accepted(story.timeline())
   if not is_accepted(story.book(timeline)) { return }
 
   reworked = roof(story.book(timeline))
@@ -146,7 +129,7 @@ test "after a catch-up, a book with other events stands as if it had been record
   window: Months,
 ) {
   told = Story { ..story, window: each(story.window, :months(window)) }
-  timeline = accepted_timeline(told)
+  timeline = told.accepted(told.timeline())
   last = Dated { month: (timeline.last()?.month else 0) + gap, happening: :true_figures(truth) }
   book = told.book(timeline + [last])
   if not is_accepted(book) or not is_accepted(recorded_rightly(book)) { return }
@@ -184,7 +167,7 @@ test "no catch-up charges a month from the removal on, however late that's repor
   gap: Gap,
   delay: Early,
 ) {
-  var timeline = accepted_timeline(story)
+  var timeline = story.accepted(story.timeline())
   if not timeline.any(dated => dated.happening is :sale(_)) {
     timeline.push(Dated { month: (timeline.last()?.month else 0) + gap, happening: :sale(0) })
   }
@@ -201,7 +184,7 @@ test "no catch-up charges a month from the removal on, however late that's repor
 }
 
 test "once a revision is posted, the next run books nothing twice" (story: Story, months: Months) {
-  book = story.book(accepted_timeline(story))
+  book = story.book(story.accepted(story.timeline()))
   if not is_accepted(book) { return }
 
   month = calendar_month(story.closed + months)
@@ -212,7 +195,7 @@ test "once a revision is posted, the next run books nothing twice" (story: Story
 test "whatever was posted and whatever is immaterial, a schedule ends where it should" (
   story: Story,
 ) {
-  timeline = accepted_timeline(story)
+  timeline = story.accepted(story.timeline())
   if not is_accepted(story.book(timeline)) { return }
 
   expect roof(story.book(timeline)).final_book_value

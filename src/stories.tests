@@ -4,6 +4,7 @@ import time { YearMonth }
 import ./book {
   Asset, Book, Change, Component, Correction, Credit, Estimate, Event, Posting, Removal,
 }
+import ./helpers { is_accepted }
 import ./money { Money }
 import ./policy { CreditRule, Policy }
 import ./terms { Method, Terms }
@@ -43,6 +44,16 @@ pub fn Story.timeline(self) -> List<Dated> {
   for (gap, happening) in @happenings.first_items(12) {
     month += gap
     timeline.push(Dated { month, happening })
+  }
+
+  timeline
+}
+
+// Leaves out the events that are refused. The model checks that those are the right ones.
+pub fn Story.accepted(self, candidates: [Dated]) -> List<Dated> {
+  var timeline = List<Dated>()
+  for dated in candidates {
+    if is_accepted(@book(timeline + [dated])) { timeline.push(dated) }
   }
 
   timeline
