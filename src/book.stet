@@ -16,6 +16,26 @@ pub data Book {
 
 pub Book is Json
 
+pub spec fn Book.open_period(self) -> Int { period_of(@closed_through) + 1 }
+
+// Events go by the month that they're booked in, then by their own, then by their place in the
+// list.
+pub spec fn Book.events_in_order(self) -> [Event] {
+  @events.sorted_by(event => (event.entered_in(@open_period()), period_of(event.month)))
+}
+
+// The events that name one component, beginning with those that an earlier run booked.
+pub spec fn Book.events_of(self, asset: Str, component: Str) -> [Event] {
+  @events_in_order().filter(event => event.is_about(asset, component) and not event.is_new())
+    + @events_in_order().filter(event => event.is_about(asset, component) and event.is_new())
+}
+
+// Whether an asset lists the component, or gets it as a replacement.
+pub spec fn Book.has(self, asset: Str, component: Component) -> Bool {
+  @assets.any(listed => listed.id == asset and listed.components.has(component))
+    or @events.any(event => event.brings_in(asset, component))
+}
+
 pub data Asset { id: Text, components: List<Component> }
 
 pub data Component {
@@ -99,6 +119,22 @@ pub fn Event.booking_period(self, open: Period) -> Period {
 
 pub fn Event.is_removal_before(self, period: Period) -> Bool {
   @change is :removal(_) and period_of(@month) < period
+}
+
+pub spec fn Event.is_new(self) -> Bool { @booked_in is none }
+
+// The claims' own version of `booking_period`.
+pub spec fn Event.entered_in(self, open: Int) -> Int {
+  if @booked_in is some(month) { return period_of(month) }
+  if period_of(@month) < open { open } else { period_of(@month) }
+}
+
+pub spec fn Event.is_about(self, asset: Str, component: Str) -> Bool {
+  @asset == asset and @component == component
+}
+
+pub spec fn Event.brings_in(self, asset: Str, component: Component) -> Bool {
+  @asset == asset and @change is :removal(removal) and removal.replacement == component
 }
 
 pub spec fn Event.estimates_salvage(self) -> Bool {

@@ -1,10 +1,11 @@
 // The library's entry point. It uses no files and no clock, so the same book always gives the same
 // revision.
 import ./account { Account }
-import ./book { Book }
+import ./book { Book, Component }
 import ./calendar { Period, month_of, period_of }
 import ./history { History }
 import ./policy { Policy }
+import ./promises
 import ./refusal { Problem, Refusal }
 import ./register { Record }
 import ./revision { Revision, Reworked }
@@ -20,11 +21,46 @@ pub fn revise(book: Book) -> Revision {
     }
   }
 
+  // Every component and replacement is there, and keeps the promises about its own events.
+  claim if succeeds {
+    every asset: Text, component: Component {
+      if book.has(asset, component) {
+        any reworked in result.components {
+          reworked.asset == asset
+            and promises.are_kept(reworked, component, book.events_of(asset, component.id))
+        }
+      }
+    }
+  }
+
+  // None is there twice, and there are no others.
+  claim if succeeds {
+    result.components.all_distinct(each => (each.asset, each.component))
+  }
+
+  claim if succeeds {
+    every reworked in result.components {
+      any component: Component {
+        component.id == reworked.component and book.has(reworked.asset, component)
+      }
+    }
+  }
+
   open = Period.of(period_of(book.closed_through) + 1)
     else fail Refusal { subject: :book, problem: :past_the_calendar }
 
   var components = List<Reworked>()
-  for record in register.records(book, open) { components.push(rework(record, book.policy, open)) }
+  records = register.records(book, open)
+  for at, record in records {
+    invariant components.size == at
+    invariant every i in 0..at {
+      components[i].asset == records[i].asset
+        and promises.are_kept(components[i], records[i].component, records[i].events())
+    }
+
+    components.push(rework(record, book.policy, open))
+  }
+
   Revision { open_month: month_of(open), components }
 }
 
@@ -38,10 +74,8 @@ fn rework(record: Record, policy: Policy, open: Period) -> Reworked {
   }
 
   claim if succeeds {
-    result.posted == record.component.posted.sum(posting => posting.amount)
+    result.asset == record.asset and promises.are_kept(result, record.component, record.events())
   }
-
-  claim if succeeds and not record.estimates_salvage() { result.ends_on_salvage() }
 
   var account = open_account(record, policy, open) catch Problem(problem) {
     fail Refusal { subject: :component(record.asset, record.component.id), problem }
