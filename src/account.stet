@@ -7,6 +7,7 @@ import ./policy { Nature, Policy }
 import ./position { Position }
 import ./refusal { Problem }
 import ./revision { CatchUp, Cause, Decision, Disposal, Reworked, Row }
+import ./terms { Terms }
 
 pub type Account {
   opened: Period,
@@ -32,6 +33,13 @@ pub type Account {
 pub spec fn Account.is_removed(self) -> Bool { @history.removed is not none }
 
 pub spec fn Account.estimates_salvage(self) -> Bool { @history.estimates_salvage() }
+
+pub spec fn Account.first_terms(self) -> Terms { @history.first }
+
+pub spec fn Account.events(self) -> [Event] { @history.events }
+
+// The ledger has taken up all that's in the history.
+pub spec fn Account.is_current(self) -> Bool { @position.terms == @history.terms() }
 
 // Only a removal or a new salvage value can keep a schedule from ending on the depreciable cost.
 pub spec fn Account.is_on_course(self) -> Bool {
@@ -62,6 +70,7 @@ fn posted_total(postings: [Posting], open: Period) -> SignedAmount {
 pub fn Account.review_postings(edit self, policy: Policy) {
   claim if succeeds { @is_on_course() }
   claim @history == old @history
+  claim if succeeds { @is_current() }
 
   due = @history.replay(@now)
   if due != @position { @settle(:posted_charges, :error, due, policy) }
@@ -75,6 +84,11 @@ pub fn Account.book(edit self, event: Event, policy: Policy) {
 
   claim if succeeds and (event.change is :removal(_) or (old self).is_removed()) { @is_removed() }
   claim if succeeds and (old self).is_on_course() { @is_on_course() }
+  claim if succeeds {
+    @is_current()
+      and @first_terms() == (old self).first_terms()
+      and @events() == (old self).events() + [event]
+  }
 
   @advance(event.booking_period(@opened))
   @apply(event, policy)
@@ -182,6 +196,7 @@ fn Account.advance(edit self, until: Int) {
 pub fn Account.finish(take self, asset: Str, component: Str) -> Reworked {
   claim result.adds_up() and result.is_finished() and result.stops_at_removal()
   claim result.starts_in(old @opened)
+  claim result.terms == old @position.terms
   claim if (old self).is_on_course() and not (old self).estimates_salvage() {
     result.ends_on_salvage()
   }

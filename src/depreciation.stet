@@ -85,6 +85,8 @@ fn rework(record: Record, policy: Policy, open: Period) -> Reworked {
     invariant account.is_on_course()
       or record.new_events[at..].any(later => later.change is :removal(_))
     invariant record.estimates_salvage() or not account.estimates_salvage()
+    invariant account.is_current() and account.first_terms() == record.component.terms
+    invariant account.events() == record.booked_events + record.new_events[..at]
 
     account.book(event, policy) catch problem { fail event.refusal(problem) }
   }
@@ -99,7 +101,9 @@ fn open_account(record: Record, policy: Policy, open: Period) -> Account {
   var history = History.new(record.component.terms, policy, late_removal)
 
   // These events' entries are in the ledger already, so they only shape what was due.
-  for event in record.booked_events {
+  for at, event in record.booked_events {
+    invariant history.first == record.component.terms
+      and history.events == record.booked_events[..at]
     invariant record.estimates_salvage() or not history.estimates_salvage()
 
     _ = history.record(event, event.booking_period(open)) catch problem {

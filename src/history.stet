@@ -4,6 +4,7 @@ import ./calendar { Period, period_of }
 import ./money { Amount, Money }
 import ./policy { Nature, Policy }
 import ./position { Position }
+import ./promises { Outlook }
 import ./refusal { Problem }
 import ./terms { Terms }
 
@@ -13,7 +14,12 @@ pub type History {
   steps: List<Step> = [],                // In order of time.
   pub readonly removed: Period? = none,  // The first period that isn't charged, after a removal.
   late_removal: Period?,                 // The same, known ahead if the removal is reported late.
+  pub readonly first: ProofOnly<Terms>,
+  pub readonly events: ProofOnly<List<Event>> = proof_only([]),
 }
+  claim @original == promises.corrected(@first, @events)
+  claim credited(@steps) == promises.credits(@events)
+  claim outlook(@steps) == promises.outlook(@events)
 
 // A change that holds from one period on, unless it's a credit that counts as an error.
 type Step { from: Period, change: StepChange }
@@ -25,6 +31,14 @@ pub spec fn History.estimates_salvage(self) -> Bool {
 
 // The depreciable cost, so long as the salvage value is the original one.
 pub spec fn History.depreciable(self) -> Money { @original.depreciable() - credited(@steps) }
+
+pub spec fn History.terms(self) -> Terms { promises.terms_after(@first, @events) }
+
+spec fn outlook(steps: [Step]) -> Outlook {
+  last = steps.last() else return Outlook {}
+  before = outlook(steps[..steps.size - 1])
+  if last.change is :estimate(estimate) { before.updated(estimate) } else { before }
+}
 
 spec fn credited(steps: [Step]) -> Money { steps.sum(step => step.credit()) }
 
@@ -41,7 +55,7 @@ spec fn History.overpaid(self, steps: [Step]) -> Money {
 // already, though, so their catch-ups have to stop at it too.
 pub fn History.new(original: Terms, policy: Policy, late_removal: Period?) -> History {
   original.validate()
-  History { policy, original, late_removal }
+  History { policy, original, late_removal, first: proof_only(original) }
 }
 
 // This is asked afresh at each replay, since a corrected start moves the policy's window.
@@ -62,6 +76,9 @@ pub fn History.record(edit self, event: Event, booked: Period) -> Nature {
   claim @removed == old @removed
     or (event.change is :removal(_) and @removed == period_of(event.month))
 
+  claim @first == old @first
+  claim @events == old @events + [event] or (fails and @events == old @events)
+
   dated = period_of(event.month)
   nature: Nature = match event.change {
     :estimate(estimate) => {
@@ -75,8 +92,9 @@ pub fn History.record(edit self, event: Event, booked: Period) -> Nature {
     }
     :supplier_credit(credit) => {
       step = Step { from: booked, change: :credit(credit.amount, dated) }
+      is_error = @is_error(step)
       @steps.push(step)
-      if @is_error(step) { :error } else { :future_credit }
+      if is_error { :error } else { :future_credit }
     }
     :removal(_) => {
       if @removed is not none { fail Problem.already_removed }
@@ -85,6 +103,7 @@ pub fn History.record(edit self, event: Event, booked: Period) -> Nature {
     }
   }
 
+  @events = proof_only(@events + [event])
   if @removed is some(removed) and removed < period_of(@original.start) {
     fail Problem.removed_before_start
   }
@@ -98,6 +117,7 @@ pub fn History.latest_terms(self) -> Terms { @replay(0).terms }
 // Where the component would stand if every period before `until` had been charged correctly. The
 // terms are the latest ones.
 pub fn History.replay(self, until: Period) -> Position {
+  claim if succeeds { result.terms == @terms() }
   claim if succeeds and not @estimates_salvage() {
     result.depreciation <= result.terms.depreciable() == @depreciable()
   }
@@ -105,9 +125,12 @@ pub fn History.replay(self, until: Period) -> Position {
   stop = min(until, @removed else @late_removal else until)
   var position = @opening_position(), now: Period = 0
   for at, step in @steps {
+    invariant position.terms.cost
+      == @original.cost - @overpaid(@steps[at..]) - credited(@steps[..at])
+    invariant position.terms
+      == Terms { ..outlook(@steps[..at]).over(@original), cost: position.terms.cost }
     invariant if not @estimates_salvage() {
-      position.terms.depreciable()
-          == @original.depreciable() - @overpaid(@steps[at..]) - credited(@steps[..at])
+      position.terms.salvage == @original.salvage
         and position.depreciation <= max(position.terms.depreciable(), 0)
     }
 
