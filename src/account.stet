@@ -5,9 +5,11 @@ import ./history { History }
 import ./money { Amount, Money, SignedAmount }
 import ./policy { Nature, Policy }
 import ./position { Position }
+import ./promises { Ledger }
 import ./refusal { Problem }
 import ./revision { CatchUp, Cause, Decision, Disposal, Reworked, Row }
-import ./terms { Terms }
+
+part proofs/account
 
 pub type Account {
   opened: Period,
@@ -24,7 +26,9 @@ pub type Account {
   claim @position.depreciation
     == @posted + @catch_ups.sum(entry => entry.amount) + @schedule.sum(row => row.charge)
   claim every row in @schedule { @opened <= period_of(row.month) < @now }
-  claim every entry in @catch_ups { @opened <= period_of(entry.month) }
+  claim every entry in @catch_ups { @opened <= period_of(entry.month) <= @now }
+  claim every event in @history.events { event.is_known_in(@now) }
+  claim @ledger().rows_are_right()
   claim every entry in @disposals { @opened <= period_of(entry.month) }
   claim if @history.removed is some(removed) {
     every row in @schedule { period_of(row.month) < removed }
@@ -34,9 +38,15 @@ pub spec fn Account.is_removed(self) -> Bool { @history.removed is not none }
 
 pub spec fn Account.estimates_salvage(self) -> Bool { @history.estimates_salvage() }
 
-pub spec fn Account.first_terms(self) -> Terms { @history.first }
-
-pub spec fn Account.events(self) -> [Event] { @history.events }
+pub spec fn Account.ledger(self) -> Ledger {
+  Ledger {
+    first: @history.first,
+    events: @history.events,
+    posted: @posted,
+    catch_ups: @catch_ups,
+    schedule: @schedule,
+  }
+}
 
 // The ledger has taken up all that's in the history.
 pub spec fn Account.is_current(self) -> Bool { @position.terms == @history.terms() }
@@ -49,6 +59,8 @@ pub spec fn Account.is_on_course(self) -> Bool {
 }
 
 pub fn Account.open(take history: History, postings: [Posting], open: Period) -> Account {
+  proved require every event in history.events { not event.is_new() }
+
   posted = posted_total(postings, open)
   position = Position { terms: history.latest_terms(), depreciation: posted }
   Account { opened: open, posted, history, position, now: open }
@@ -78,6 +90,8 @@ pub fn Account.review_postings(edit self, policy: Policy) {
 
 // Schedules the charges up to a new event, and books it. Events have to come in order of time.
 pub fn Account.book(edit self, event: Event, policy: Policy) {
+  proved require event.is_new(), @is_current()
+
   claim if succeeds {
     @estimates_salvage() == ((old self).estimates_salvage() or event.estimates_salvage())
   }
@@ -86,8 +100,8 @@ pub fn Account.book(edit self, event: Event, policy: Policy) {
   claim if succeeds and (old self).is_on_course() { @is_on_course() }
   claim if succeeds {
     @is_current()
-      and @first_terms() == (old self).first_terms()
-      and @events() == (old self).events() + [event]
+      and @ledger().first == (old self).ledger().first
+      and @ledger().events == (old self).ledger().events + [event]
   }
 
   @advance(event.booking_period(@opened))
@@ -96,6 +110,7 @@ pub fn Account.book(edit self, event: Event, policy: Policy) {
 
 fn Account.apply(edit self, event: Event, policy: Policy) {
   require @now == max(period_of(event.month), @opened)
+  proved require event.is_new()
 
   // An estimate changes no earlier charge and no disposal, and is never caught up itself. At most,
   // a new salvage value brings forward the catch-up of an error that was there before it.
@@ -122,6 +137,7 @@ fn Account.apply(edit self, event: Event, policy: Policy) {
 
   cause = Cause.event(event.id)
   before = @position
+  proof later_event_keeps_rows(@ledger(), event)
   nature = @history.record(event, @now)
   @settle(cause, nature, @history.replay(@now), policy)
 
@@ -156,7 +172,9 @@ fn Account.settle(edit self, cause: Cause, nature: Nature, due: Position, policy
   @decisions.push(Decision { cause, month, treatment: reason.treatment, reason })
 
   if reason.treatment is :corrects_history and amount != 0 {
-    @catch_ups.push(CatchUp { cause, month, charged, due: due.depreciation, amount })
+    entry = CatchUp { cause, month, charged, due: due.depreciation, amount }
+    proof later_catch_up_keeps_rows(@ledger(), entry)
+    @catch_ups.push(entry)
     @position.depreciation = due.depreciation
   }
 }
@@ -169,6 +187,7 @@ fn Account.write_off(edit self, cause: Cause, cost: Money, depreciation: Money, 
 // Schedules the charges for the periods before `until`.
 fn Account.advance(edit self, until: Int) {
   require @now <= until <= period_count
+  proved require @is_current()
 
   claim @schedule.size >= old @schedule.size and @schedule[..old @schedule.size] == old @schedule
 
@@ -182,11 +201,14 @@ fn Account.advance(edit self, until: Int) {
   first = max(@now, period_of(@position.terms.start))
   for period in first..until {
     invariant if period > first and period >= @position.terms.end() { @position.remaining() == 0 }
+    invariant @ledger().rows_are_right()
 
     if @history.removed is not none or @position.remaining() == 0 { break }
     charge = @position.charge(period)
     if charge == 0 { continue }
-    @schedule.push(Row { month: month_of(period), charge, book_value: @position.book_value() })
+    row = Row { month: month_of(period), charge, book_value: @position.book_value() }
+    proof next_row_is_right(@ledger(), row)
+    @schedule.push(row)
   }
 
   @now = until
@@ -194,9 +216,13 @@ fn Account.advance(edit self, until: Int) {
 
 // Schedules the rest of the component's life. If that's over, what's left goes into one month.
 pub fn Account.finish(take self, asset: Str, component: Str) -> Reworked {
+  proved require @is_current()
+
   claim result.adds_up() and result.is_finished() and result.stops_at_removal()
   claim result.starts_in(old @opened)
   claim result.terms == old @position.terms
+  claim Ledger { ..(old self).ledger(), schedule: result.schedule }.rows_are_right()
+  claim result.posted == old @posted and result.catch_ups == old @catch_ups
   claim if (old self).is_on_course() and not (old self).estimates_salvage() {
     result.ends_on_salvage()
   }

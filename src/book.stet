@@ -123,6 +123,10 @@ pub fn Event.is_removal_before(self, period: Period) -> Bool {
 
 pub spec fn Event.is_new(self) -> Bool { @booked_in is none }
 
+pub spec fn Event.is_known_in(self, period: Int) -> Bool {
+  not @is_new() or period_of(@month) <= period
+}
+
 // The claims' own version of `booking_period`.
 pub spec fn Event.entered_in(self, open: Int) -> Int {
   if @booked_in is some(month) { return period_of(month) }

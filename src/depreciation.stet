@@ -66,6 +66,8 @@ pub fn revise(book: Book) -> Revision {
 
 // Each component is reworked alone, so nothing that happens to one can affect another.
 fn rework(record: Record, policy: Policy, open: Period) -> Reworked {
+  proved require record.is_split()
+
   claim if succeeds {
     result.adds_up()
       and result.is_finished()
@@ -85,8 +87,8 @@ fn rework(record: Record, policy: Policy, open: Period) -> Reworked {
     invariant account.is_on_course()
       or record.new_events[at..].any(later => later.change is :removal(_))
     invariant record.estimates_salvage() or not account.estimates_salvage()
-    invariant account.is_current() and account.first_terms() == record.component.terms
-    invariant account.events() == record.booked_events + record.new_events[..at]
+    invariant account.is_current() and account.ledger().first == record.component.terms
+    invariant account.ledger().events == record.booked_events + record.new_events[..at]
 
     account.book(event, policy) catch problem { fail event.refusal(problem) }
   }
@@ -95,6 +97,8 @@ fn rework(record: Record, policy: Policy, open: Period) -> Reworked {
 }
 
 fn open_account(record: Record, policy: Policy, open: Period) -> Account {
+  proved require record.is_split()
+
   late_removal = record.new_events
     .first_where(event => event.is_removal_before(open))
     .map(event => period_of(event.month))

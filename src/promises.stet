@@ -1,15 +1,55 @@
 // What `revise` promises of each component, in terms of the book that it was given. Only claims use
 // these. In each, `events` are the component's own, in the order that they're booked.
 import ./book { Component, Estimate, Event }
+import ./calendar { period_of }
 import ./money { Amount, Money }
-import ./revision { Reworked }
+import ./revision { CatchUp, Reworked, Row }
 import ./terms { Life, Method, Terms }
 
 pub spec fn are_kept(reworked: Reworked, component: Component, events: [Event]) -> Bool {
+  ledger = Ledger {
+    first: component.terms,
+    events,
+    posted: reworked.posted,
+    catch_ups: reworked.catch_ups,
+    schedule: reworked.schedule,
+  }
+
   reworked.component == component.id
     and reworked.posted == component.posted.sum(posting => posting.amount)
     and reworked.terms == terms_after(component.terms, events)
+    and ledger.rows_are_right()
     and (reworked.ends_on_salvage() or events.any(event => event.estimates_salvage()))
+}
+
+// What was given for a component, beside the depreciation that's worked out for it.
+pub spec data Ledger {
+  first: Terms,
+  events: List<Event>,
+  posted: Money,
+  catch_ups: List<CatchUp>,
+  schedule: List<Row>,
+}
+
+// Each row goes by the terms that hold in its month. It shows their cost less all depreciation so
+// far, and that's never under their salvage value.
+pub spec fn Ledger.rows_are_right(self) -> Bool {
+  every at, row in @schedule {
+    period = period_of(row.month)
+    terms = @terms_in(period)
+    charged = @schedule[..at + 1].sum(each => each.charge)
+    row.book_value == terms.cost - @posted - @caught_up_by(period) - charged
+      and row.book_value >= terms.salvage
+  }
+}
+
+pub spec fn Ledger.caught_up_by(self, period: Int) -> Money {
+  @catch_ups.sum(entry => if period_of(entry.month) <= period { entry.amount } else { Money(0) })
+}
+
+// The terms that hold in an open month. No new event with a later date has any say in them.
+pub spec fn Ledger.terms_in(self, period: Int) -> Terms {
+  terms_after(@first, @events.filter(event => event.is_known_in(period)))
 }
 
 // The terms after some events. An estimate stands over any correction, and credits come off the

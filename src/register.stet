@@ -13,6 +13,10 @@ pub data Record {
 
 pub spec fn Record.events(self) -> [Event] { @booked_events + @new_events }
 
+pub spec fn Record.is_split(self) -> Bool {
+  @booked_events.all(event => not event.is_new()) and @new_events.all(event => event.is_new())
+}
+
 pub spec fn Record.estimates_salvage(self) -> Bool {
   @booked_events.any(event => event.estimates_salvage())
     or @new_events.any(event => event.estimates_salvage())
@@ -65,6 +69,7 @@ pub fn records(book: Book, open: Period) -> List<Record> {
   claim if succeeds {
     every record in result {
       book.has(record.asset, record.component)
+        and record.is_split()
         and record.events() == book.events_of(record.asset, record.component.id)
     }
   }
