@@ -26,9 +26,45 @@ pub fn Terms.validate(self) {
   if @end() > period_count { fail Problem.past_the_calendar }
 }
 
+// What the method asks for one month, as NOTES.md has it. Only claims use this.
+pub spec fn Terms.charge_due(self, period: Int, book_value: Money) -> Money {
+  opaque
+
+  claim if book_value <= @salvage or period < period_of(@start) { result == 0 }
+
+  left = book_value - @salvage
+  months = period_of(@start) + @life_months - period
+  if left <= 0 or period < period_of(@start) { return 0 }
+  if months <= 1 { return left }
+
+  even = rounded(left, 1, months)
+  match @method {
+    :straight_line => even
+    :sum_of_years_digits => rounded(left, (months + 11) / 12, digits_through(months))
+    :declining_150 => min(left, max(even, rounded(book_value, 150, 100 * @life_months)))
+    :double_declining => min(left, max(even, rounded(book_value, 200, 100 * @life_months)))
+  }
+}
+
+// A fraction of an amount, to the nearest cent, with half a cent rounded up.
+spec fn rounded(amount: Money, top: Int, bottom: Int) -> Money {
+  require bottom >= 1
+
+  Money.units((2 * amount.units * top + bottom) / (2 * bottom))
+}
+
+// The last twelve months of a life weigh 1 each, the twelve before them 2, and so on.
+spec fn digits_through(months: Int) -> Int {
+  claim result >= months
+
+  if months <= 0 { 0 } else { digits_through(months - 1) + (months + 11) / 12 }
+}
+
 // A charge depends only on where the component stands, and not on how it got there. So later
 // months make up for rounding, and a schedule can be picked up in any month, under any terms.
 pub fn Terms.charge(self, period: Period, book_value: SignedAmount) -> Amount {
+  claim result == @charge_due(period, book_value)
+
   // No charge passes the salvage value, and the life's last month reaches it.
   claim result <= max(book_value - @salvage, 0)
   claim if period >= @end() - 1 { result == max(book_value - @salvage, 0) }
@@ -58,6 +94,9 @@ fn digit(months_left: Life) -> Int { months_left.ceil_div(12) }
 
 // Adds up `digit` over all the months that are left.
 fn digit_total(months_left: Life) -> Int {
+  claim result == digits_through(months_left)
+
+  proof digits_add_up(months_left)
   whole_years = months_left / 12
   (whole_years + 1) * (6 * whole_years + months_left % 12)
 }
@@ -65,5 +104,14 @@ fn digit_total(months_left: Life) -> Int {
 fn share(amount: Amount, part: Int, whole: Int) -> Amount {
   require 0 <= part <= whole, whole >= 1
 
+  claim result == rounded(amount, part, whole)
+
   amount.mul_div(part, whole, :half_up) else panic("a share is no more than its amount")
+}
+
+proof fn digits_add_up(months: Int) {
+  require months >= 0
+  claim digits_through(months) == (months / 12 + 1) * (6 * (months / 12) + months % 12)
+
+  if months > 0 { digits_add_up(months - 1) }
 }
