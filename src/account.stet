@@ -8,6 +8,7 @@ import ./position { Position }
 import ./promises { Ledger }
 import ./refusal { Problem }
 import ./revision { CatchUp, Cause, Decision, Disposal, Reworked, Row }
+import ./terms { Terms }
 
 part proofs/account
 
@@ -29,6 +30,7 @@ pub type Account {
   claim every entry in @catch_ups { @opened <= period_of(entry.month) <= @now }
   claim every event in @history.events { event.is_known_in(@now) }
   claim @ledger().rows_are_right()
+  claim @ledger().charges_are_right(@opened, @now)
   claim every entry in @disposals { @opened <= period_of(entry.month) }
   claim if @history.removed is some(removed) {
     every row in @schedule { period_of(row.month) < removed }
@@ -138,6 +140,7 @@ fn Account.apply(edit self, event: Event, policy: Policy) {
   cause = Cause.event(event.id)
   before = @position
   proof later_event_keeps_rows(@ledger(), event)
+  proof later_event_keeps_charges(@ledger(), event, @opened, @now)
   nature = @history.record(event, @now)
   @settle(cause, nature, @history.replay(@now), policy)
 
@@ -174,6 +177,7 @@ fn Account.settle(edit self, cause: Cause, nature: Nature, due: Position, policy
   if reason.treatment is :corrects_history and amount != 0 {
     entry = CatchUp { cause, month, charged, due: due.depreciation, amount }
     proof later_catch_up_keeps_rows(@ledger(), entry)
+    proof later_catch_up_keeps_charges(@ledger(), entry, @opened, @now)
     @catch_ups.push(entry)
     @position.depreciation = due.depreciation
   }
@@ -199,15 +203,26 @@ fn Account.advance(edit self, until: Int) {
   }
 
   first = max(@now, period_of(@position.terms.start))
+  proof idle_months_are_right(@ledger(), @opened, @now, min(first, until))
   for period in first..until {
+    invariant @ledger().charges_are_right(@opened, min(period, until))
     invariant if period > first and period >= @position.terms.end() { @position.remaining() == 0 }
     invariant @ledger().rows_are_right()
 
-    if @history.removed is not none or @position.remaining() == 0 { break }
+    if @history.removed is not none or @position.remaining() == 0 {
+      proof idle_months_are_right(@ledger(), @opened, period, until)
+      break
+    }
+
     charge = @position.charge(period)
-    if charge == 0 { continue }
+    if charge == 0 {
+      proof idle_months_are_right(@ledger(), @opened, period, period + 1)
+      continue
+    }
+
     row = Row { month: month_of(period), charge, book_value: @position.book_value() }
     proof next_row_is_right(@ledger(), row)
+    proof next_charge_is_right(@ledger(), row, @opened)
     @schedule.push(row)
   }
 
@@ -222,12 +237,17 @@ pub fn Account.finish(take self, asset: Str, component: Str) -> Reworked {
   claim result.starts_in(old @opened)
   claim result.terms == old @position.terms
   claim Ledger { ..(old self).ledger(), schedule: result.schedule }.rows_are_right()
+  claim Ledger { ..(old self).ledger(), schedule: result.schedule }.charges_are_right(
+    old @opened,
+    period_count,
+  )
   claim result.posted == old @posted and result.catch_ups == old @catch_ups
   claim if (old self).is_on_course() and not (old self).estimates_salvage() {
     result.ends_on_salvage()
   }
 
   @advance(max(@position.terms.end(), @now + 1))
+  proof idle_months_are_right(@ledger(), @opened, @now, period_count)
   Reworked {
     asset,
     component,

@@ -27,7 +27,12 @@ pub fn revise(book: Book) -> Revision {
       if book.has(asset, component) {
         any reworked in result.components {
           reworked.asset == asset
-            and promises.are_kept(reworked, component, book.events_of(asset, component.id))
+            and promises.are_kept(
+              reworked,
+              component,
+              book.events_of(asset, component.id),
+              book.open_period(),
+            )
         }
       }
     }
@@ -55,7 +60,7 @@ pub fn revise(book: Book) -> Revision {
     invariant components.size == at
     invariant every i in 0..at {
       components[i].asset == records[i].asset
-        and promises.are_kept(components[i], records[i].component, records[i].events())
+        and promises.are_kept(components[i], records[i].component, records[i].events(), open)
     }
 
     components.push(rework(record, book.policy, open))
@@ -76,7 +81,8 @@ fn rework(record: Record, policy: Policy, open: Period) -> Reworked {
   }
 
   claim if succeeds {
-    result.asset == record.asset and promises.are_kept(result, record.component, record.events())
+    result.asset == record.asset
+      and promises.are_kept(result, record.component, record.events(), open)
   }
 
   var account = open_account(record, policy, open) catch Problem(problem) {

@@ -20,6 +20,7 @@ pub type History {
   claim @original == promises.corrected(@first, @events)
   claim credited(@steps) == promises.credits(@events)
   claim outlook(@steps) == promises.outlook(@events)
+  claim (@removed is not none) == @events.any(event => event.change is :removal(_))
 
 // A change that holds from one period on, unless it's a credit that counts as an error.
 type Step { from: Period, change: StepChange }

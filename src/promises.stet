@@ -1,12 +1,12 @@
 // What `revise` promises of each component, in terms of the book that it was given. Only claims use
 // these. In each, `events` are the component's own, in the order that they're booked.
 import ./book { Component, Estimate, Event }
-import ./calendar { period_of }
+import ./calendar { period_count, period_of }
 import ./money { Amount, Money }
 import ./revision { CatchUp, Reworked, Row }
 import ./terms { Life, Method, Terms }
 
-pub spec fn are_kept(reworked: Reworked, component: Component, events: [Event]) -> Bool {
+pub spec fn are_kept(reworked: Reworked, component: Component, events: [Event], open: Int) -> Bool {
   ledger = Ledger {
     first: component.terms,
     events,
@@ -19,6 +19,7 @@ pub spec fn are_kept(reworked: Reworked, component: Component, events: [Event]) 
     and reworked.posted == component.posted.sum(posting => posting.amount)
     and reworked.terms == terms_after(component.terms, events)
     and ledger.rows_are_right()
+    and ledger.charges_are_right(open, period_count)
     and (reworked.ends_on_salvage() or events.any(event => event.estimates_salvage()))
 }
 
@@ -31,8 +32,8 @@ pub spec data Ledger {
   schedule: List<Row>,
 }
 
-// Each row goes by the terms that hold in its month. It shows their cost less all depreciation so
-// far, and that's never under their salvage value.
+// Rows are in order, one to a month. Each shows the cost that holds in its month, less all
+// depreciation so far, and that's never under the salvage value that holds then.
 pub spec fn Ledger.rows_are_right(self) -> Bool {
   every at, row in @schedule {
     period = period_of(row.month)
@@ -40,7 +41,27 @@ pub spec fn Ledger.rows_are_right(self) -> Bool {
     charged = @schedule[..at + 1].sum(each => each.charge)
     row.book_value == terms.cost - @posted - @caught_up_by(period) - charged
       and row.book_value >= terms.salvage
+      and (at == 0 or period_of(@schedule[at - 1].month) < period)
   }
+}
+
+// No month from `open` to `until` is skipped, or charged any more or less than it should be.
+pub spec fn Ledger.charges_are_right(self, open: Int, until: Int) -> Bool {
+  every period in open..until { @is_charged_rightly(period) }
+}
+
+// A month's charge follows from the events up to that month, and from the book value by then.
+pub spec fn Ledger.is_charged_rightly(self, period: Int) -> Bool {
+  opaque
+  terms = @terms_in(period)
+  book_value = terms.cost - @posted - @caught_up_by(period) - @charged_before(period)
+  is_removed = @events.any(event => event.change is :removal(_) and event.is_known_in(period))
+  @charged_before(period + 1) - @charged_before(period)
+    == if is_removed { Money(0) } else { terms.charge_due(period, book_value) }
+}
+
+pub spec fn Ledger.charged_before(self, period: Int) -> Money {
+  @schedule.sum(row => if period_of(row.month) < period { Money(row.charge) } else { Money(0) })
 }
 
 pub spec fn Ledger.caught_up_by(self, period: Int) -> Money {
