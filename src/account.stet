@@ -46,17 +46,24 @@ pub spec fn Account.ledger(self) -> Ledger {
     events: @history.events,
     posted: @posted,
     catch_ups: @catch_ups,
+    disposals: @disposals,
     schedule: @schedule,
   }
 }
 
 // The ledger has taken up all that's in the history.
-pub spec fn Account.is_current(self) -> Bool { @position.terms == @history.terms() }
+pub spec fn Account.is_current(self) -> Bool {
+  @position.terms == @history.terms()
+    and @ledger().disposals_are_right(
+      @position.terms.cost,
+      @position.terms.cost - @position.depreciation,
+      @opened,
+    )
+}
 
-// Only a removal or a new salvage value can keep a schedule from ending on the depreciable cost.
+// Only a new salvage value can leave more charged than the depreciable cost.
 pub spec fn Account.is_on_course(self) -> Bool {
-  @is_removed()
-    or @estimates_salvage()
+  @estimates_salvage()
     or @position.depreciation <= @position.terms.depreciable() == @history.depreciable()
 }
 
@@ -82,6 +89,8 @@ fn posted_total(postings: [Posting], open: Period) -> SignedAmount {
 
 // Posted charges that differ from those that were due are an error, though no event reports it.
 pub fn Account.review_postings(edit self, policy: Policy) {
+  proved require @is_current(), @ledger().events.all(event => not event.is_new())
+
   claim if succeeds { @is_on_course() }
   claim @history == old @history
   claim if succeeds { @is_current() }
@@ -99,7 +108,7 @@ pub fn Account.book(edit self, event: Event, policy: Policy) {
   }
 
   claim if succeeds and (event.change is :removal(_) or (old self).is_removed()) { @is_removed() }
-  claim if succeeds and (old self).is_on_course() { @is_on_course() }
+  claim if succeeds and ((old self).is_on_course() or @is_removed()) { @is_on_course() }
   claim if succeeds {
     @is_current()
       and @ledger().first == (old self).ledger().first
@@ -112,7 +121,9 @@ pub fn Account.book(edit self, event: Event, policy: Policy) {
 
 fn Account.apply(edit self, event: Event, policy: Policy) {
   require @now == max(period_of(event.month), @opened)
-  proved require event.is_new()
+  proved require event.is_new(), @is_current()
+
+  claim if succeeds { @is_current() }
 
   // An estimate changes no earlier charge and no disposal, and is never caught up itself. At most,
   // a new salvage value brings forward the catch-up of an error that was there before it.
@@ -198,6 +209,7 @@ fn Account.advance(edit self, until: Int) {
   // Charges never take the book value below the salvage value, or any further below it.
   claim @position.depreciation <= max(old @position.depreciation, @position.terms.depreciable())
   claim @position.terms == old @position.terms
+  claim if @is_removed() { @position == old @position }
   claim if @history.removed is none and until > old @now and until >= @position.terms.end() {
     @position.depreciation >= @position.terms.depreciable()
   }
@@ -242,8 +254,12 @@ pub fn Account.finish(take self, asset: Str, component: Str) -> Reworked {
     period_count,
   )
   claim result.posted == old @posted and result.catch_ups == old @catch_ups
+  claim result.disposals == old @disposals
+  claim (old self).ledger().is_removed_in(result.removed.map(month => period_of(month)))
+  claim (old self).ledger()
+    .disposals_are_right(result.terms.cost, result.final_book_value, old @opened)
   claim if (old self).is_on_course() and not (old self).estimates_salvage() {
-    result.ends_on_salvage()
+    result.ends_on_salvage() and result.final_book_value >= result.terms.salvage
   }
 
   @advance(max(@position.terms.end(), @now + 1))

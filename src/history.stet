@@ -21,6 +21,9 @@ pub type History {
   claim credited(@steps) == promises.credits(@events)
   claim outlook(@steps) == promises.outlook(@events)
   claim (@removed is not none) == @events.any(event => event.change is :removal(_))
+  claim every event in @events {
+    if event.change is :removal(_) { @removed == period_of(event.month) }
+  }
 
 // A change that holds from one period on, unless it's a credit that counts as an error.
 type Step { from: Period, change: StepChange }

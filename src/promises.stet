@@ -1,9 +1,9 @@
 // What `revise` promises of each component, in terms of the book that it was given. Only claims use
 // these. In each, `events` are the component's own, in the order that they're booked.
 import ./book { Component, Estimate, Event }
-import ./calendar { period_count, period_of }
+import ./calendar { Period, period_count, period_of }
 import ./money { Amount, Money }
-import ./revision { CatchUp, Reworked, Row }
+import ./revision { CatchUp, Disposal, Reworked, Row }
 import ./terms { Life, Method, Terms }
 
 pub spec fn are_kept(reworked: Reworked, component: Component, events: [Event], open: Int) -> Bool {
@@ -12,6 +12,7 @@ pub spec fn are_kept(reworked: Reworked, component: Component, events: [Event], 
     events,
     posted: reworked.posted,
     catch_ups: reworked.catch_ups,
+    disposals: reworked.disposals,
     schedule: reworked.schedule,
   }
 
@@ -20,7 +21,10 @@ pub spec fn are_kept(reworked: Reworked, component: Component, events: [Event], 
     and reworked.terms == terms_after(component.terms, events)
     and ledger.rows_are_right()
     and ledger.charges_are_right(open, period_count)
-    and (reworked.ends_on_salvage() or events.any(event => event.estimates_salvage()))
+    and ledger.is_removed_in(reworked.removed.map(month => period_of(month)))
+    and ledger.disposals_are_right(reworked.terms.cost, reworked.final_book_value, open)
+    and (events.any(event => event.estimates_salvage())
+      or (reworked.ends_on_salvage() and reworked.final_book_value >= reworked.terms.salvage))
 }
 
 // What was given for a component, beside the depreciation that's worked out for it.
@@ -29,6 +33,7 @@ pub spec data Ledger {
   events: List<Event>,
   posted: Money,
   catch_ups: List<CatchUp>,
+  disposals: List<Disposal>,
   schedule: List<Row>,
 }
 
@@ -58,6 +63,31 @@ pub spec fn Ledger.is_charged_rightly(self, period: Int) -> Bool {
   is_removed = @events.any(event => event.change is :removal(_) and event.is_known_in(period))
   @charged_before(period + 1) - @charged_before(period)
     == if is_removed { Money(0) } else { terms.charge_due(period, book_value) }
+}
+
+pub spec fn Ledger.is_removed_in(self, removed: Period?) -> Bool {
+  (removed is not none) == @events.any(event => event.change is :removal(_))
+    and every event in @events {
+      if event.change is :removal(_) { removed == period_of(event.month) }
+    }
+}
+
+// A new removal is written off in its month. Together with any later adjustments, that takes all of
+// the cost and the depreciation off the books, and the gain is the proceeds less the book value.
+pub spec fn Ledger.disposals_are_right(self, cost: Money, book_value: Money, open: Int) -> Bool {
+  if not @events.any(event => event.change is :removal(_)) { return @disposals.is_empty() }
+
+  @disposals.all(entry => entry.gain == entry.proceeds - entry.cost + entry.depreciation)
+    and every event in @events {
+      if event.is_new() and event.change is :removal(removal) {
+        @disposals.size >= 1
+          and @disposals[0].cause == :event(event.id)
+          and period_of(@disposals[0].month) == event.entered_in(open)
+          and @disposals.sum(entry => entry.cost) == cost
+          and @disposals.sum(entry => entry.depreciation) == cost - book_value
+          and @disposals.sum(entry => entry.gain) == removal.proceeds - book_value
+      }
+    }
 }
 
 pub spec fn Ledger.charged_before(self, period: Int) -> Money {
