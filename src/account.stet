@@ -31,6 +31,7 @@ pub type Account {
   claim every event in @history.events { event.is_known_in(@now) }
   claim @ledger().rows_are_right()
   claim @ledger().charges_are_right(@opened, @now)
+  claim @ledger().catch_ups_add_up()
   claim every entry in @disposals { @opened <= period_of(entry.month) }
   claim if @history.removed is some(removed) {
     every row in @schedule { period_of(row.month) < removed }
@@ -45,6 +46,7 @@ pub spec fn Account.ledger(self) -> Ledger {
     first: @history.first,
     events: @history.events,
     posted: @posted,
+    decisions: @decisions,
     catch_ups: @catch_ups,
     disposals: @disposals,
     schedule: @schedule,
@@ -54,11 +56,14 @@ pub spec fn Account.ledger(self) -> Ledger {
 // The ledger has taken up all that's in the history.
 pub spec fn Account.is_current(self) -> Bool {
   @position.terms == @history.terms()
-    and @ledger().disposals_are_right(
-      @position.terms.cost,
-      @position.terms.cost - @position.depreciation,
-      @opened,
-    )
+    and @ledger().decides_every_event(@opened)
+    and @ledger().entries_have_causes(@opened)
+    and @has_right_disposals()
+}
+
+spec fn Account.has_right_disposals(self) -> Bool {
+  cost = @position.terms.cost
+  @ledger().disposals_are_right(cost, cost - @position.depreciation, @opened)
 }
 
 // Only a new salvage value can leave more charged than the depreciable cost.
@@ -89,7 +94,7 @@ fn posted_total(postings: [Posting], open: Period) -> SignedAmount {
 
 // Posted charges that differ from those that were due are an error, though no event reports it.
 pub fn Account.review_postings(edit self, policy: Policy) {
-  proved require @is_current(), @ledger().events.all(event => not event.is_new())
+  proved require @is_current(), @now == @opened, @ledger().events.all(event => not event.is_new())
 
   claim if succeeds { @is_on_course() }
   claim @history == old @history
@@ -123,7 +128,11 @@ fn Account.apply(edit self, event: Event, policy: Policy) {
   require @now == max(period_of(event.month), @opened)
   proved require event.is_new(), @is_current()
 
-  claim if succeeds { @is_current() }
+  // These are the parts of `is_current`, which are proved sooner one by one.
+  claim if succeeds { @position.terms == @history.terms() }
+  claim if succeeds { @ledger().decides_every_event(@opened) }
+  claim if succeeds { @ledger().entries_have_causes(@opened) }
+  claim if succeeds { @has_right_disposals() }
 
   // An estimate changes no earlier charge and no disposal, and is never caught up itself. At most,
   // a new salvage value brings forward the catch-up of an error that was there before it.
@@ -153,7 +162,11 @@ fn Account.apply(edit self, event: Event, policy: Policy) {
   proof later_event_keeps_rows(@ledger(), event)
   proof later_event_keeps_charges(@ledger(), event, @opened, @now)
   nature = @history.record(event, @now)
+
+  // The event accounts for a stranded error before it, and for its own catch-up.
+  prove @ledger().entries_have_causes(@opened)
   @settle(cause, nature, @history.replay(@now), policy)
+  prove @ledger().entries_have_causes(@opened)  // This shortens the search.
 
   if event.change is :removal(removal) {
     @write_off(cause, @position.terms.cost, @position.depreciation, removal.proceeds)
@@ -189,6 +202,7 @@ fn Account.settle(edit self, cause: Cause, nature: Nature, due: Position, policy
     entry = CatchUp { cause, month, charged, due: due.depreciation, amount }
     proof later_catch_up_keeps_rows(@ledger(), entry)
     proof later_catch_up_keeps_charges(@ledger(), entry, @opened, @now)
+    proof next_catch_up_adds_up(@ledger(), entry)
     @catch_ups.push(entry)
     @position.depreciation = due.depreciation
   }
@@ -209,6 +223,7 @@ fn Account.advance(edit self, until: Int) {
   // Charges never take the book value below the salvage value, or any further below it.
   claim @position.depreciation <= max(old @position.depreciation, @position.terms.depreciable())
   claim @position.terms == old @position.terms
+  claim @is_current()
   claim if @is_removed() { @position == old @position }
   claim if @history.removed is none and until > old @now and until >= @position.terms.end() {
     @position.depreciation >= @position.terms.depreciable()
@@ -220,6 +235,7 @@ fn Account.advance(edit self, until: Int) {
     invariant @ledger().charges_are_right(@opened, min(period, until))
     invariant if period > first and period >= @position.terms.end() { @position.remaining() == 0 }
     invariant @ledger().rows_are_right()
+    invariant @ledger().catch_ups_add_up()
 
     if @history.removed is not none or @position.remaining() == 0 {
       proof idle_months_are_right(@ledger(), @opened, period, until)
@@ -235,6 +251,7 @@ fn Account.advance(edit self, until: Int) {
     row = Row { month: month_of(period), charge, book_value: @position.book_value() }
     proof next_row_is_right(@ledger(), row)
     proof next_charge_is_right(@ledger(), row, @opened)
+    proof later_row_keeps_catch_ups(@ledger(), row)
     @schedule.push(row)
   }
 
@@ -247,17 +264,13 @@ pub fn Account.finish(take self, asset: Str, component: Str) -> Reworked {
 
   claim result.adds_up() and result.is_finished() and result.stops_at_removal()
   claim result.starts_in(old @opened)
-  claim result.terms == old @position.terms
-  claim Ledger { ..(old self).ledger(), schedule: result.schedule }.rows_are_right()
-  claim Ledger { ..(old self).ledger(), schedule: result.schedule }.charges_are_right(
+  claim result.posted == old @posted
+  claim promises.follows_events(
+    result,
+    (old self).ledger().first,
+    (old self).ledger().events,
     old @opened,
-    period_count,
   )
-  claim result.posted == old @posted and result.catch_ups == old @catch_ups
-  claim result.disposals == old @disposals
-  claim (old self).ledger().is_removed_in(result.removed.map(month => period_of(month)))
-  claim (old self).ledger()
-    .disposals_are_right(result.terms.cost, result.final_book_value, old @opened)
   claim if (old self).is_on_course() and not (old self).estimates_salvage() {
     result.ends_on_salvage() and result.final_book_value >= result.terms.salvage
   }

@@ -3,28 +3,28 @@
 import ./book { Component, Estimate, Event }
 import ./calendar { Period, period_count, period_of }
 import ./money { Amount, Money }
-import ./revision { CatchUp, Disposal, Reworked, Row }
+import ./revision { CatchUp, Cause, Decision, Disposal, Reworked, Row }
 import ./terms { Life, Method, Terms }
 
 pub spec fn are_kept(reworked: Reworked, component: Component, events: [Event], open: Int) -> Bool {
-  ledger = Ledger {
-    first: component.terms,
-    events,
-    posted: reworked.posted,
-    catch_ups: reworked.catch_ups,
-    disposals: reworked.disposals,
-    schedule: reworked.schedule,
-  }
-
   reworked.component == component.id
     and reworked.posted == component.posted.sum(posting => posting.amount)
-    and reworked.terms == terms_after(component.terms, events)
-    and ledger.rows_are_right()
-    and ledger.charges_are_right(open, period_count)
-    and ledger.is_removed_in(reworked.removed.map(month => period_of(month)))
-    and ledger.disposals_are_right(reworked.terms.cost, reworked.final_book_value, open)
+    and follows_events(reworked, component.terms, events, open)
     and (events.any(event => event.estimates_salvage())
       or (reworked.ends_on_salvage() and reworked.final_book_value >= reworked.terms.salvage))
+}
+
+pub spec fn follows_events(reworked: Reworked, first: Terms, events: [Event], open: Int) -> Bool {
+  Reworked { posted, decisions, catch_ups, disposals, schedule, .. } = reworked
+  ledger = Ledger { first, events, posted, decisions, catch_ups, disposals, schedule }
+  reworked.terms == terms_after(first, events)
+    and ledger.rows_are_right()
+    and ledger.charges_are_right(open, period_count)
+    and ledger.decides_every_event(open)
+    and ledger.entries_have_causes(open)
+    and ledger.catch_ups_add_up()
+    and ledger.is_removed_in(reworked.removed.map(month => period_of(month)))
+    and ledger.disposals_are_right(reworked.terms.cost, reworked.final_book_value, open)
 }
 
 // What was given for a component, beside the depreciation that's worked out for it.
@@ -32,6 +32,7 @@ pub spec data Ledger {
   first: Terms,
   events: List<Event>,
   posted: Money,
+  decisions: List<Decision>,
   catch_ups: List<CatchUp>,
   disposals: List<Disposal>,
   schedule: List<Row>,
@@ -63,6 +64,52 @@ pub spec fn Ledger.is_charged_rightly(self, period: Int) -> Bool {
   is_removed = @events.any(event => event.change is :removal(_) and event.is_known_in(period))
   @charged_before(period + 1) - @charged_before(period)
     == if is_removed { Money(0) } else { terms.charge_due(period, book_value) }
+}
+
+// Each new event is decided in its month, and an estimate never corrects history.
+pub spec fn Ledger.decides_every_event(self, open: Int) -> Bool {
+  every event in @events {
+    if event.is_new() {
+      any decision in @decisions {
+        decision.cause == :event(event.id)
+          and period_of(decision.month) == event.entered_in(open)
+          and (event.change is not :estimate(_) or decision.treatment is :future_only)
+      }
+    }
+  }
+}
+
+// No entry is for an estimate, or for an event that an earlier run booked. An error in the posted
+// charges is caught up in the open month, or when a new salvage value would strand it.
+pub spec fn Ledger.entries_have_causes(self, open: Int) -> Bool {
+  @disposals.all(entry => @is_for_an_event(entry.cause, period_of(entry.month), open))
+    and every entry in @catch_ups {
+      period = period_of(entry.month)
+      if entry.cause is :posted_charges {
+        period == open
+          or @events.any(event => event.estimates_salvage() and event.entered_in(open) == period)
+      } else {
+        @is_for_an_event(entry.cause, period, open)
+      }
+    }
+}
+
+spec fn Ledger.is_for_an_event(self, cause: Cause, period: Int, open: Int) -> Bool {
+  any event in @events {
+    cause == :event(event.id)
+      and event.entered_in(open) == period
+      and event.is_new()
+      and event.change is not :estimate(_)
+  }
+}
+
+// A catch-up starts from all that's been charged before it. What's due isn't judged here.
+pub spec fn Ledger.catch_ups_add_up(self) -> Bool {
+  every at, entry in @catch_ups {
+    caught_up = @catch_ups[..at].sum(each => each.amount)
+    entry.charged == @posted + caught_up + @charged_before(period_of(entry.month))
+      and entry.amount == entry.due - entry.charged
+  }
 }
 
 pub spec fn Ledger.is_removed_in(self, removed: Period?) -> Bool {

@@ -102,3 +102,17 @@ proof fn idle_months_are_right(ledger: Ledger, open: Int, now: Int, until: Int) 
     all_counts(ledger, period + 1)
   }
 }
+
+proof fn next_catch_up_adds_up(ledger: Ledger, entry: CatchUp) {
+  require ledger.catch_ups_add_up(), is_at(ledger, period_of(entry.month))
+  require entry.charged == latest_terms(ledger).cost - latest_value(ledger)
+  require entry.amount == entry.due - entry.charged
+  claim Ledger { ..ledger, catch_ups: ledger.catch_ups + [entry] }.catch_ups_add_up()
+
+  all_counts(ledger, period_of(entry.month))
+}
+
+proof fn later_row_keeps_catch_ups(ledger: Ledger, row: Row) {
+  require ledger.catch_ups_add_up(), is_at(ledger, period_of(row.month))
+  claim Ledger { ..ledger, schedule: ledger.schedule + [row] }.catch_ups_add_up()
+}
