@@ -58,6 +58,8 @@ pub fn revise(book: Book) -> Revision {
   records = register.records(book, open)
   for at, record in records {
     invariant components.size == at
+
+    // Each result keeps the promises about its record, and `records` ties those to the book.
     invariant every i in 0..at {
       components[i].asset == records[i].asset
         and promises.are_kept(components[i], records[i].component, records[i].events(), open)
@@ -93,7 +95,6 @@ fn rework(record: Record, policy: Policy, open: Period) -> Reworked {
     invariant account.is_on_course()
       or record.new_events[at..].any(later => later.change is :removal(_))
     invariant record.estimates_salvage() or not account.estimates_salvage()
-    invariant account.is_current() and account.ledger().first == record.component.terms
     invariant account.ledger().events == record.booked_events + record.new_events[..at]
 
     account.book(event, policy) catch problem { fail event.refusal(problem) }

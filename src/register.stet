@@ -138,13 +138,8 @@ fn Register.add_asset(edit self, listed: Asset) {
   }
 
   @assets[listed.id] = Map()
-  for at, each in listed.components {
+  for each in listed.components {
     invariant @added == old @added
-    invariant every asset: Text, component: Component {
-      @has(asset, component)
-        == ((old self).has(asset, component)
-          or (listed.id == asset and listed.components[..at].has(component)))
-    }
 
     @add_component(listed.id, each)
   }

@@ -20,10 +20,6 @@ proof fn later_event_keeps_charges(ledger: Ledger, event: Event, open: Int, now:
   require now == open or not event.is_known_in(now - 1)
 
   claim after.charges_are_right(open, now)
-  prove every period in open..now { after.is_charged_rightly(period) } by {
-    prove ledger.is_charged_rightly(period)
-    prove after.terms_in(period) == ledger.terms_in(period)
-  }
 }
 
 proof fn later_catch_up_keeps_charges(ledger: Ledger, entry: CatchUp, open: Int, now: Int) {
@@ -32,10 +28,6 @@ proof fn later_catch_up_keeps_charges(ledger: Ledger, entry: CatchUp, open: Int,
   require ledger.charges_are_right(open, now), period_of(entry.month) == now
 
   claim after.charges_are_right(open, now)
-  prove every period in open..now { after.is_charged_rightly(period) } by {
-    prove ledger.is_charged_rightly(period)
-    prove after.caught_up_by(period) == ledger.caught_up_by(period)
-  }
 }
 
 // Nothing in the ledger is later than the start of `period`.
@@ -70,8 +62,6 @@ proof fn next_row_is_right(ledger: Ledger, row: Row) {
   require ledger.rows_are_right(), is_at(ledger, period_of(row.month))
   require latest_terms(ledger).salvage <= row.book_value == latest_value(ledger) - row.charge
   claim Ledger { ..ledger, schedule: ledger.schedule + [row] }.rows_are_right()
-
-  all_counts(ledger, period_of(row.month))
 }
 
 proof fn next_charge_is_right(ledger: Ledger, row: Row, open: Int) {
@@ -83,13 +73,6 @@ proof fn next_charge_is_right(ledger: Ledger, row: Row, open: Int) {
 
   claim after.charges_are_right(open, now + 1)
   all_counts(ledger, now)
-  all_counts(ledger, now + 1)
-  prove after.is_charged_rightly(now)
-  prove every period in open..now { after.is_charged_rightly(period) } by {
-    prove ledger.is_charged_rightly(period)
-    prove after.charged_before(period) == ledger.charged_before(period)
-    prove after.charged_before(period + 1) == ledger.charged_before(period + 1)
-  }
 }
 
 proof fn idle_months_are_right(ledger: Ledger, open: Int, now: Int, until: Int) {
@@ -97,9 +80,7 @@ proof fn idle_months_are_right(ledger: Ledger, open: Int, now: Int, until: Int) 
   require every period in now..until { next_charge(ledger, period) == 0 }
   claim ledger.charges_are_right(open, until)
   prove every period in now..until { ledger.is_charged_rightly(period) } by {
-    prove next_charge(ledger, period) == 0
     all_counts(ledger, period)
-    all_counts(ledger, period + 1)
   }
 }
 
@@ -108,8 +89,6 @@ proof fn next_catch_up_adds_up(ledger: Ledger, entry: CatchUp) {
   require entry.charged == latest_terms(ledger).cost - latest_value(ledger)
   require entry.amount == entry.due - entry.charged
   claim Ledger { ..ledger, catch_ups: ledger.catch_ups + [entry] }.catch_ups_add_up()
-
-  all_counts(ledger, period_of(entry.month))
 }
 
 proof fn later_row_keeps_catch_ups(ledger: Ledger, row: Row) {
