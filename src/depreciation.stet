@@ -12,6 +12,7 @@ import ./revision { Revision, Reworked }
 
 // Fails with a Refusal if any part of the book makes no sense.
 pub fn revise(book: Book) -> Revision {
+  claim if succeeds { period_of(result.open_month) == book.open_period() }
   claim if succeeds {
     every reworked in result.components {
       reworked.adds_up()
