@@ -49,6 +49,8 @@
   removal. Charges that were posted after it are part of the difference that they find.
 - Booked credits are judged by the policy that's supplied now, so changing that rule shows up as a
   difference in the posted charges.
+- A correction is judged by the terms as they stand after it. So it may put the first salvage value
+  above the cost, if an estimate has since replaced that value.
 - The whole book is refused for an id that's unknown or used twice, a salvage value above the cost,
   credits above the cost, a posting or a `booked_in` in a month that isn't closed, a `booked_in`
   before its event, a removal before the start (even a corrected one), an estimate or a removal after

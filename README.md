@@ -66,23 +66,44 @@ Posted charges are always checked against those that were due, and a difference 
 
 ## What's proved, and what's tested
 
-These are proved for every revision that the library returns:
-- A component's posted total, catch-ups, scheduled charges and final book value add up to its cost.
-- No scheduled charge takes a component below the salvage value that holds in that month.
-- Unless a component is removed, its schedule leaves nothing to depreciate. It ends exactly on the
-  salvage value, provided that none of its events is an estimate of that value.
-- Booking an estimate changes no earlier charge or disposal, and gives no catch-up of its own. A new
-  salvage value can only cause the catch-up of an error that was already there.
-- No charge is scheduled in or after the month of a removal, and the gain is the proceeds less the
-  book value.
+These are proved for every revision that `revise` returns, against the book that it was given. The
+claims are on `revise`, and src/promises.stet spells most of them out.
+- Every component and replacement is there exactly once, and there are no others.
+- A component ends with the terms that its own events give it. Its posted total is the book's, and
+  that, its catch-ups, its scheduled charges and its final book value add up to its cost.
+- Each open month is charged what the method gives, to the cent, for the book value by then and the
+  terms that hold then. No month is skipped, and a later estimate has no say in those terms.
+- Each row shows that month's cost less all depreciation so far, and that's never under the salvage
+  value that holds in that month.
+- Unless a component is removed, its schedule leaves nothing to depreciate. If none of its events is
+  an estimate of the salvage value, it ends exactly on that value, or at or above it if it's removed.
+- No charge is scheduled in or after the month of a component's removal, and another component's
+  removal doesn't stop its charges.
+- A new removal has a disposal in the month that it's booked in. With any later adjustments, that
+  writes off all the cost and depreciation, and the gain is the proceeds less the final book value.
+  A component that isn't removed has no disposal.
+- Every new event has a decision, and an estimate's is for the future only. No catch-up or disposal is
+  put down to an estimate, or to an event that's marked as booked.
+- A catch-up starts from the total that's been charged before it.
 - No charge, catch-up or disposal is dated in a closed month.
 
-These are only tested, by examples and on generated books, which are also compared with a slow model:
-- The size of each month's charge and of each catch-up, and so the book value at a removal. That
-  includes applying an estimate only from its own month when a later error is caught up.
-- Which credits are errors, which books are refused, and that a component with a new salvage value
-  ends where it should.
-- That a posted revision isn't booked again.
+**The proofs take each catch-up's size as it comes,** and the book values, charges and gains after it
+rest on that. They also say nothing of when a book is refused, and they share the code's numbering of
+months.
 
-Only examples test that events reach the right component and leave the others alone, and cover
-replacements, the JSON and the report. Arithmetic is checked for overflow at run time.
+These are proved of one inner step, and only tested of a whole revision:
+- An error that could be spread corrects history just when it reaches the materiality threshold.
+- Booking a new salvage value can only cause the catch-up of an error that was already there.
+
+These are only tested, by examples and on generated books:
+- When there's a catch-up, and its size. A slow model checks those, which credits are errors, which
+  figures and events are refused, and where a component with a new salvage value ends.
+- That after a catch-up, a book stands as the same book does when it's recorded rightly from the
+  first, with its credits, estimates and removal, even if an earlier run booked them.
+- That no catch-up charges a month from the removal on, however late that's reported.
+- That adding an estimate changes no earlier entry, and so no earlier book value.
+- That a posted revision isn't booked again.
+- That among several assets, components and replacements, each comes out as it would by itself.
+
+Only examples cover the other refusals, such as those for ids, the reasons that decisions give, the
+JSON and the report. Arithmetic is checked for overflow at run time.
