@@ -372,6 +372,21 @@ test "an event before a late removal is caught up only as far as the removal" {
   expect estimated.catch_ups.is_empty() and gains(estimated) == [-800]
 }
 
+test "charges posted after a late removal aren't put down to an earlier correction" {
+  reworked = roof(and_then(and_then(depot(), "2026-03", true_cost(1260)), "2026-05", sale(0)))
+  expect reworked.catch_ups.map(entry => (entry.cause, entry.amount))
+    == [(:event("E2"), -200), (:event("E1"), 20)]
+  expect reasons(reworked) == [:late_removal, :cannot_be_spread] and gains(reworked) == [-840]
+}
+
+test "a credit for the future stays so, though a late removal corrects history" {
+  var book = depot(Terms { ..one_year(), life_months: 6 }, postings(6, 200))
+  book.policy.supplier_credits = :future_only
+  reworked = roof(and_then(and_then(book, "2026-02", credit(10)), "2026-03", sale(0)))
+  expect reasons(reworked) == [:late_removal, :credit_for_future]
+  expect reworked.catch_ups.map(entry => (entry.cause, entry.amount)) == [(:event("E2"), -800)]
+}
+
 test "an error that was being spread is caught up at the removal, and kept out of the gain" {
   reworked = roof(and_then(depot(posted: postings(6, 95)), "2026-09", sale(400)))
   expect reasons(reworked) == [:immaterial_error, :cannot_be_spread]
