@@ -5,7 +5,7 @@ import ./book { Book, Change, Event, Posting }
 import ./helpers { and_then, depot, gains, is_accepted, roof }
 import ./money { Money, SignedAmount }
 import ./policy { Policy }
-import ./revision { Reworked }
+import ./revision { Cause, Reworked }
 import ./stories { Cents, Dated, Early, Figures, Gap, Happening, Months, Story, calendar_month }
 import ./terms { Method, Terms }
 
@@ -162,17 +162,22 @@ fn due_at_removal(story: Story, timeline: [Dated], known: Int, sale: Dated) -> M
   reworked.terms.cost - reworked.final_book_value
 }
 
+// A story's timeline, with a sale at its end if it has none, and that sale's place in it.
+fn with_a_sale(story: Story, gap: Gap) -> (List<Dated>, Int) {
+  timeline = story.accepted(story.timeline())
+  if timeline.find_where(dated => dated.happening is :sale(_)) is some(at) { return (timeline, at) }
+
+  sale = Dated { month: (timeline.last()?.month else 0) + gap, happening: :sale(0) }
+  (timeline + [sale], timeline.size)
+}
+
 test "no catch-up charges a month from the removal on, however late that's reported" (
   story: Story,
   gap: Gap,
   delay: Early,
 ) {
-  var timeline = story.accepted(story.timeline())
-  if not timeline.any(dated => dated.happening is :sale(_)) {
-    timeline.push(Dated { month: (timeline.last()?.month else 0) + gap, happening: :sale(0) })
-  }
-
-  sale = timeline.first_where(dated => dated.happening is :sale(_)) else panic("there's a sale")
+  (timeline, sold_at) = with_a_sale(story, gap)
+  sale = timeline[sold_at]
   told = Story { ..story, closed: each(story.closed, min(sale.month + delay, 8)) }
   if not is_accepted(told.book(timeline)) { return }
 
@@ -180,6 +185,36 @@ test "no catch-up charges a month from the removal on, however late that's repor
   dues = List.filled_by(timeline.size + 1, known => due_at_removal(told, timeline, known, sale))
   for entry in roof(told.book(timeline)).catch_ups {
     if entry.month >= calendar_month(sale.month) { expect dues.has(entry.due) }
+  }
+}
+
+// The decisions and catch-ups that aren't put down to `cause`.
+fn findings_besides(reworked: Reworked, cause: Cause) -> List<Text> {
+  reworked.decisions.filter(decision => decision.cause != cause).map(decision => "{decision}")
+    + reworked.catch_ups.filter(entry => entry.cause != cause).map(entry => "{entry}")
+}
+
+test "a late removal answers for what was posted, and each other event only for itself" (
+  story: Story,
+  gap: Gap,
+  delay: Early,
+  posted: Cents,
+) {
+  (timeline, sold_at) = with_a_sale(story, gap)
+  closed = min(timeline[sold_at].month + delay, 8)
+  book = Story { ..story, closed }.book(timeline)
+  if timeline[sold_at].month > closed or not is_accepted(book) { return }
+
+  removal = Cause.event(book.events[sold_at].id)
+  reworked = roof(book)
+  reposted = roof(Story { ..story, closed, posted }.book(timeline))
+  expect findings_besides(reposted, removal) == findings_besides(reworked, removal)
+
+  // Nor does the removal take on anything that another event brought.
+  alone = Book { ..book, events: [book.events[sold_at]] }
+  if is_accepted(alone) {
+    expect reworked.decisions.filter(decision => decision.cause == removal) == roof(alone).decisions
+    expect reworked.catch_ups.filter(entry => entry.cause == removal) == roof(alone).catch_ups
   }
 }
 
