@@ -45,8 +45,9 @@
 - A credit for the future takes back the part that's more than what's left to depreciate.
 - A removal first catches up any difference, such as charges that were posted after it, and then
   works out the gain. A later correction or credit gives another disposal entry with the differences.
-- If a removal is reported late, the events that are dated before it are caught up only as far as the
-  removal. Charges that were posted after it are part of the difference that they find.
+- A removal that's reported late is decided first, and any difference in the posted charges is put
+  down to it, even a month that was missed. The events that are dated before it are then caught up,
+  however small, for what they change up to the removal. The write-off comes after them.
 - Booked credits are judged by the policy that's supplied now, so changing that rule shows up as a
   difference in the posted charges.
 - A correction is judged by the terms as they stand after it. So it may put the first salvage value

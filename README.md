@@ -101,6 +101,7 @@ These are only tested, by examples and on generated books:
 - That after a catch-up, a book stands as the same book does when it's recorded rightly from the
   first, with its credits, estimates and removal, even if an earlier run booked them.
 - That no catch-up charges a month from the removal on, however late that's reported.
+- That a late removal answers for what was posted, and each other event only for what it changes.
 - That adding an estimate changes no earlier entry, and so no earlier book value.
 - That a posted revision isn't booked again.
 - That among several assets, components and replacements, each comes out as it would by itself.

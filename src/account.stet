@@ -29,6 +29,7 @@ pub type Account {
   claim every row in @schedule { @opened <= period_of(row.month) < @now }
   claim every entry in @catch_ups { @opened <= period_of(entry.month) <= @now }
   claim every event in @history.events { event.is_known_in(@now) }
+  claim if @history.late_removal is some(event) { event.is_late_removal(@opened) }
   claim @ledger().rows_are_right()
   claim @ledger().charges_are_right(@opened, @now)
   claim @ledger().catch_ups_add_up()
@@ -37,7 +38,7 @@ pub type Account {
     every row in @schedule { period_of(row.month) < removed }
   }
 
-pub spec fn Account.is_removed(self) -> Bool { @history.removed is not none }
+spec fn Account.is_removed(self) -> Bool { @history.removed is not none }
 
 pub spec fn Account.estimates_salvage(self) -> Bool { @history.estimates_salvage() }
 
@@ -53,11 +54,19 @@ pub spec fn Account.ledger(self) -> Ledger {
   }
 }
 
+pub spec fn Account.late_removal(self) -> Event? { @history.late_removal }
+
+// The ledger with a late removal among its events, since that's decided before it's recorded.
+spec fn Account.foreseen(self) -> Ledger {
+  removal = @late_removal() else return @ledger()
+  Ledger { ..@ledger(), events: [removal] + @history.events }
+}
+
 // The ledger has taken up all that's in the history.
 pub spec fn Account.is_current(self) -> Bool {
   @position.terms == @history.terms()
-    and @ledger().decides_every_event(@opened)
-    and @ledger().entries_have_causes(@opened)
+    and @foreseen().decides_every_event(@opened)
+    and @foreseen().entries_have_causes(@opened)
     and @has_right_disposals()
 }
 
@@ -74,6 +83,7 @@ pub spec fn Account.is_on_course(self) -> Bool {
 
 pub fn Account.open(take history: History, postings: [Posting], open: Period) -> Account {
   proved require every event in history.events { not event.is_new() }
+  proved require if history.late_removal is some(event) { event.is_late_removal(open) }
 
   posted = posted_total(postings, open)
   position = Position { terms: history.latest_terms(), depreciation: posted }
@@ -93,15 +103,23 @@ fn posted_total(postings: [Posting], open: Period) -> SignedAmount {
 }
 
 // Posted charges that differ from those that were due are an error, though no event reports it.
+// After a late removal, the difference is the removal's. So that's decided here, ahead of its turn,
+// and the events that are dated before it find only what they change themselves.
 pub fn Account.review_postings(edit self, policy: Policy) {
-  proved require @is_current(), @now == @opened, @ledger().events.all(event => not event.is_new())
+  proved require @position.terms == @history.terms(), @has_right_disposals()
+  proved require @ledger().entries_have_causes(@opened)
+  proved require @now == @opened, @ledger().events.all(event => not event.is_new())
 
   claim if succeeds { @is_on_course() }
   claim @history == old @history
   claim if succeeds { @is_current() }
 
   due = @history.replay(@now)
-  if due != @position { @settle(:posted_charges, :error, due, policy) }
+  if @history.late_removal is some(event) {
+    @settle(:event(event.id), :late_removal, due, policy)
+  } else if due != @position {
+    @settle(:posted_charges, :error, due, policy)
+  }
 }
 
 // Schedules the charges up to a new event, and books it. Events have to come in order of time.
@@ -112,8 +130,8 @@ pub fn Account.book(edit self, event: Event, policy: Policy) {
     @estimates_salvage() == ((old self).estimates_salvage() or event.estimates_salvage())
   }
 
-  claim if succeeds and (event.change is :removal(_) or (old self).is_removed()) { @is_removed() }
-  claim if succeeds and ((old self).is_on_course() or @is_removed()) { @is_on_course() }
+  claim @late_removal() == (old self).late_removal()
+  claim if succeeds and (old self).is_on_course() { @is_on_course() }
   claim if succeeds {
     @is_current()
       and @ledger().first == (old self).ledger().first
@@ -130,8 +148,8 @@ fn Account.apply(edit self, event: Event, policy: Policy) {
 
   // These are the parts of `is_current`, which are proved sooner one by one.
   claim if succeeds { @position.terms == @history.terms() }
-  claim if succeeds { @ledger().decides_every_event(@opened) }
-  claim if succeeds { @ledger().entries_have_causes(@opened) }
+  claim if succeeds { @foreseen().decides_every_event(@opened) }
+  claim if succeeds { @foreseen().entries_have_causes(@opened) }
   claim if succeeds { @has_right_disposals() }
 
   // An estimate changes no earlier charge and no disposal, and is never caught up itself. At most,
@@ -164,9 +182,9 @@ fn Account.apply(edit self, event: Event, policy: Policy) {
   nature = @history.record(event, @now)
 
   // The event accounts for a stranded error before it, and for its own catch-up.
-  prove @ledger().entries_have_causes(@opened)
-  @settle(cause, nature, @history.replay(@now), policy)
-  prove @ledger().entries_have_causes(@opened)  // This shortens the search.
+  prove @foreseen().entries_have_causes(@opened)
+  if event != @history.late_removal { @settle(cause, nature, @history.replay(@now), policy) }
+  prove @foreseen().entries_have_causes(@opened)  // This shortens the search.
 
   if event.change is :removal(removal) {
     @write_off(cause, @position.terms.cost, @position.depreciation, removal.proceeds)
@@ -194,7 +212,7 @@ fn Account.settle(edit self, cause: Cause, nature: Nature, due: Position, policy
   month = month_of(@now)
   charged = @position.depreciation
   amount = due.depreciation - charged
-  can_spread = @history.removed is none and @position.can_finish(@now) and due.can_finish(@now)
+  can_spread = @history.stop() is none and @position.can_finish(@now) and due.can_finish(@now)
   reason = policy.judge(nature, amount, can_spread)
   @decisions.push(Decision { cause, month, treatment: reason.treatment, reason })
 
@@ -261,6 +279,7 @@ fn Account.advance(edit self, until: Int) {
 // Schedules the rest of the component's life. If that's over, what's left goes into one month.
 pub fn Account.finish(take self, asset: Str, component: Str) -> Reworked {
   proved require @is_current()
+  proved require if @late_removal() is some(removal) { @ledger().events.has(removal) }
 
   claim result.adds_up() and result.is_finished() and result.stops_at_removal()
   claim result.starts_in(old @opened)

@@ -117,8 +117,9 @@ pub fn Event.booking_period(self, open: Period) -> Period {
   if @booked_in is some(month) { period_of(month) } else { max(period_of(@month), open) }
 }
 
-pub fn Event.is_removal_before(self, period: Period) -> Bool {
-  @change is :removal(_) and period_of(@month) < period
+// A removal that happened in a closed month, and hasn't been booked yet.
+pub fn Event.is_late_removal(self, open: Period) -> Bool {
+  @change is :removal(_) and @booked_in is none and period_of(@month) < open
 }
 
 pub spec fn Event.is_new(self) -> Bool { @booked_in is none }

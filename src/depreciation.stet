@@ -94,7 +94,7 @@ fn rework(record: Record, policy: Policy, open: Period) -> Reworked {
 
   for at, event in record.new_events {
     invariant account.is_on_course()
-      or record.new_events[at..].any(later => later.change is :removal(_))
+    invariant if account.late_removal() is some(removal) { record.new_events.has(removal) }
     invariant record.estimates_salvage() or not account.estimates_salvage()
     invariant account.ledger().events == record.booked_events + record.new_events[..at]
 
@@ -107,9 +107,7 @@ fn rework(record: Record, policy: Policy, open: Period) -> Reworked {
 fn open_account(record: Record, policy: Policy, open: Period) -> Account {
   proved require record.is_split()
 
-  late_removal = record.new_events
-    .first_where(event => event.is_removal_before(open))
-    .map(event => period_of(event.month))
+  late_removal = copy record.new_events.first_where(event => event.is_late_removal(open))
   var history = History.new(record.component.terms, policy, late_removal)
 
   // These events' entries are in the ledger already, so they only shape what was due.
@@ -124,10 +122,6 @@ fn open_account(record: Record, policy: Policy, open: Period) -> Account {
   }
 
   var account = Account.open(history, record.component.posted, open)
-
-  // Charges were right to stop at a removal, so a late one checks the postings against its own
-  // date.
-  if late_removal is none { account.review_postings(policy) }
-
+  account.review_postings(policy)
   account
 }

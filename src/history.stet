@@ -13,7 +13,7 @@ pub type History {
   original: Terms,
   steps: List<Step> = [],                // In order of time.
   pub readonly removed: Period? = none,  // The first period that isn't charged, after a removal.
-  late_removal: Period?,                 // The same, known ahead if the removal is reported late.
+  pub readonly late_removal: Event?,     // A new removal in a closed month, which is known ahead.
   pub readonly first: ProofOnly<Terms>,
   pub readonly events: ProofOnly<List<Event>> = proof_only([]),
 }
@@ -57,9 +57,14 @@ spec fn History.overpaid(self, steps: [Step]) -> Money {
 
 // A removal in a closed month is booked after the events that are dated before it. It has happened
 // already, though, so their catch-ups have to stop at it too.
-pub fn History.new(original: Terms, policy: Policy, late_removal: Period?) -> History {
+pub fn History.new(original: Terms, policy: Policy, take late_removal: Event?) -> History {
   original.validate()
   History { policy, original, late_removal, first: proof_only(original) }
+}
+
+// The first period that isn't charged, after a removal that's recorded or known ahead.
+pub fn History.stop(self) -> Period? {
+  @removed else @late_removal.map(event => period_of(event.month))
 }
 
 // This is asked afresh at each replay, since a corrected start moves the policy's window.
@@ -103,7 +108,7 @@ pub fn History.record(edit self, event: Event, booked: Period) -> Nature {
     :removal(_) => {
       if @removed is not none { fail Problem.already_removed }
       @removed = dated
-      if dated < booked { :late_removal } else { :removal }
+      :removal
     }
   }
 
@@ -126,7 +131,7 @@ pub fn History.replay(self, until: Period) -> Position {
     result.depreciation <= result.terms.depreciable() == @depreciable()
   }
 
-  stop = min(until, @removed else @late_removal else until)
+  stop = min(until, @stop() else until)
   var position = @opening_position(), now: Period = 0
   for at, step in @steps {
     invariant position.terms.cost

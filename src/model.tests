@@ -117,6 +117,7 @@ fn State.revise(edit self, story: Story, known: [Dated], now: Int, stop: Int?) -
 
   difference = due.charged - @charged
   has_future = sold_in(known) is none
+    and not (stop is some(month) and month <= story.closed)
     and now < @start + @life
     and @cost - max(@charged, due.charged) >= @salvage
   if has_future and not (is_an_error and difference.abs() >= story.materiality) { return 0 }
@@ -128,9 +129,7 @@ fn expected_entries(story: Story, timeline: [Dated]) -> Entries {
   open = story.closed + 1
   var entries = Entries {}, state = State { ..first_recorded(story, []), charged: story.posted }
   stop = sold_in(timeline)
-  if (stop else open) >= open {
-    entries.catch_ups.push((open, state.revise(story, [], open, stop)))
-  }
+  entries.catch_ups.push((open, state.revise(story, [], open, stop)))
 
   var is_sold = false
   for month in open..60 {
