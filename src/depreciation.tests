@@ -177,6 +177,16 @@ test "a small error isn't left behind when a salvage value stops the charges" {
   expect reworked.final_book_value == 600
 }
 
+test "a small error isn't caught up past a new salvage value" {
+  // The book value is 630, and should have been 600.
+  reworked = roof(and_then(depot(posted: postings(6, 95)), "2026-07", new_salvage(610)))
+  expect reworked.catch_ups.is_empty() and reworked.final_book_value == 610
+  expect reasons(reworked) == [:immaterial_error, :changed_estimate]
+
+  stopped = roof(and_then(depot(posted: postings(6, 95)), "2026-07", new_salvage(900)))
+  expect stopped.catch_ups.is_empty() and stopped.final_book_value == 630
+}
+
 test "events go by their months, and then by their places in the list" {
   later_first = and_then(and_then(depot(), "2026-05", new_life(9)), "2026-04", new_life(18))
   expect roof(later_first).terms.life_months == 9
@@ -250,6 +260,13 @@ test "a correction after the end of the life has only a catch-up" {
   reworked = roof(and_then(depot(), "2027-05", true_cost(1201)))
   expect reasons(reworked) == [:cannot_be_spread] and catch_ups(reworked) == [1]
   expect charges(reworked) == [100; 6]
+}
+
+test "a small correction doesn't take a finished component under its salvage value" {
+  // With a life of 11 months, 654.54 was due before the estimate, and 610 has been charged in all.
+  finished = and_then(depot(), "2026-07", new_salvage(590))
+  reworked = roof(and_then(finished, "2027-02", :correction(Correction { life_months: 11 })))
+  expect reworked.catch_ups.is_empty() and reworked.final_book_value == 590
 }
 
 test "a cost can't be corrected to less than the salvage value" {
@@ -482,6 +499,12 @@ test "a booked estimate explains the postings, and a later correction respects i
   book = booked(depot(posted: brought_forward(450)), "2026-04", new_life(21))
   expect reasons(roof(book)).is_empty() and charges(roof(book)) == [50; 15]
   expect catch_ups(roof(and_then(book, "2026-07", true_cost(2400)))) == [450]
+}
+
+test "once the life is over, a small error is caught up only as far as the salvage value" {
+  book = Book { ..depot(posted: postings(6, 95)), closed_through: month("2026-12") }
+  reworked = roof(booked(book, "2026-07", new_salvage(610)))
+  expect catch_ups(reworked) == [20] and reworked.final_book_value == 610
 }
 
 test "a booked correction isn't caught up again" {
