@@ -81,6 +81,17 @@ pub spec fn Account.is_on_course(self) -> Bool {
     or @position.depreciation <= @position.terms.depreciable() == @history.depreciable()
 }
 
+// What's been caught up since `before` hasn't charged past the salvage value, unless the error is
+// material or the component is removed.
+spec fn Account.keeps_to_salvage(self, before: Position, policy: Policy) -> Bool {
+  added = @position.depreciation - before.depreciation
+  added <= 0
+    or @position.depreciation <= @position.terms.depreciable()
+    or added >= policy.materiality
+    or @is_removed()
+    or @late_removal() is not none
+}
+
 pub fn Account.open(take history: History, postings: [Posting], open: Period) -> Account {
   proved require every event in history.events { not event.is_new() }
   proved require if history.late_removal is some(event) { event.is_late_removal(open) }
@@ -111,6 +122,7 @@ pub fn Account.review_postings(edit self, policy: Policy) {
   proved require @now == @opened, @ledger().events.all(event => not event.is_new())
 
   claim if succeeds { @is_on_course() }
+  claim if succeeds { @keeps_to_salvage(old @position, policy) }
   claim @history == old @history
   claim if succeeds { @is_current() }
 
@@ -162,6 +174,8 @@ fn Account.apply(edit self, event: Event, policy: Policy) {
           and @position.depreciation == (old @history).replay(@now).depreciation
           and @position.depreciation != old @position.depreciation))
   }
+
+  claim if succeeds { @keeps_to_salvage(old @position, policy) }
 
   // A removal's gain is its proceeds, less the book value.
   claim if succeeds and event.change is :removal(removal) {

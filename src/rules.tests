@@ -1,9 +1,9 @@
 // The rules in NOTES.md, tried on generated stories. These tests look only at books and revisions,
 // as a bookkeeper would, and know nothing of how the figures are worked out.
 import time { YearMonth }
-import ./book { Book, Change, Event, Posting }
+import ./book { Book, Change, Estimate, Event, Posting }
 import ./helpers { and_then, depot, gains, is_accepted, roof }
-import ./money { Money, SignedAmount }
+import ./money { Amount, Money, SignedAmount }
 import ./policy { Policy }
 import ./revision { Cause, Reworked }
 import ./stories { Cents, Dated, Early, Figures, Gap, Happening, Months, Story, calendar_month }
@@ -58,6 +58,28 @@ test "an estimate changes nothing before its month, and is never what's caught u
   expect entries(revised, it => it < calendar_month(month))
     == entries(roof(story.book(timeline)), it => it < calendar_month(month))
   expect not revised.catch_ups.any(entry => entry.cause == :event("E{timeline.size}"))
+}
+
+type Offset = Int where -2000 <= it <= 2000
+
+test "a schedule ends on a new salvage value, or charges no more if it's under that already" (
+  story: Story,
+  gap: Gap,
+  offset: Offset,
+) {
+  timeline = story.accepted(story.timeline())
+  if not is_accepted(story.book(timeline)) { return }
+
+  month = calendar_month(max((timeline.last()?.month else 0) + gap, story.closed + 1))
+  before = roof(story.book(timeline))
+  book_value = before.final_book_value
+    + before.schedule.filter(row => row.month >= month).sum(row => row.charge)
+
+  salvage = Amount.of(book_value + Money.units(offset)) else return
+  book = and_then(story.book(timeline), "{month}", :estimate(Estimate { salvage }))
+  if not is_accepted(book) { return }
+
+  expect min(book_value, salvage) <= roof(book).final_book_value <= salvage
 }
 
 test "the books balance, and end on the salvage value unless that was raised or it's removed" (
