@@ -4,10 +4,14 @@
 - **What if a new salvage estimate is above the book value?** Two rules meet here. Ending on exactly
   the new depreciable cost would mean taking back earlier charges, which an estimate may never do.
   So the charges stop, and the book value stays where it is, under the new salvage value, as in
-  IAS 16. This is the one case where a finished schedule doesn't end on the salvage value.
-- **May a small error be caught up because of an estimate?** If a new salvage value stops the charges
-  that were absorbing an immaterial error, that error is caught up first, under the old terms. It's
-  reported against the posted charges. Otherwise the books would never come right.
+  IAS 16. A later correction or credit can leave it under that value too.
+- **May a material error be caught up past a later salvage estimate?** The months before the estimate
+  were due under the old salvage value, and to cap them would let the estimate alter earlier periods.
+  So the error is caught up in full, as is any error at a removal, and the book value can fall under
+  the estimate. The other way is to stop at the estimate, and leave a material error uncorrected.
+- **May a small overcharge be taken back because of an estimate?** If it leaves the book value under a
+  new salvage value, no charges are left to absorb it. So it's taken back first, under the old terms,
+  and reported against the posted charges. The other way is to leave it in the books for good.
 - **What does a policy hold?** The spec doesn't say. Here it has a materiality threshold for errors,
   and a rule for supplier credits. No policy can make an estimate correct history.
 - **Where does a catch-up go?** It's one amount, booked in an open month. It isn't split by
@@ -15,11 +19,14 @@
 
 ## Rules that must always hold
 1. A changed estimate never alters earlier periods.
-2. Depreciation never takes a component below its salvage value.
-3. A finished schedule uses up the depreciable cost to the cent.
+2. Depreciation never takes a component below its salvage value. The second open question has the
+   only exception.
+3. A finished schedule uses up the depreciable cost to the cent, unless the book value is under a
+   salvage estimate, as in the first two open questions.
 4. A removed component stops depreciating, in its schedule and in its catch-ups, while the rest of
    the asset continues.
-5. After a catch-up, the books stand where they would have if the error had never been made.
+5. After a catch-up, the books stand where they would have if the error had never been made, except
+   that an immaterial one stops at the salvage value.
 6. Nothing is booked twice, or into a closed month.
 
 ## Other rules
@@ -41,7 +48,8 @@
 - Materiality is weighed against a component's whole difference between due and charged, so small
   errors add up. One that's being spread is reported in each run until it's gone.
 - An error of any size is caught up if the component is removed, its life is over, or the book value
-  (as charged or as due) is under the salvage value or above the cost.
+  as charged is under the salvage value or above the cost. Until a removal, though, an immaterial
+  undercharge is made up only as far as the salvage value. The rest is reported in each run.
 - A credit for the future takes back the part that's more than what's left to depreciate.
 - A removal first catches up any difference, such as charges that were posted after it, and then
   works out the gain. A later correction or credit gives another disposal entry with the differences.

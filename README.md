@@ -93,13 +93,18 @@ months.
 
 These are proved of one inner step, and only tested of a whole revision:
 - An error that could be spread corrects history just when it reaches the materiality threshold.
-- Booking a new salvage value can only cause the catch-up of an error that was already there.
+- Booking a new salvage value can cause only one catch-up: taking back an overcharge that was already
+  there.
+- No catch-up charges past the salvage value, unless it's material or the component is removed. Those
+  two can, under a salvage estimate.
 
 These are only tested, by examples and on generated books:
 - When there's a catch-up, and its size. A slow model checks those, which credits are errors, which
   figures and events are refused, and where a component with a new salvage value ends.
 - That after a catch-up, a book stands as the same book does when it's recorded rightly from the
-  first, with its credits, estimates and removal, even if an earlier run booked them.
+  first, with its credits, estimates and removal, even if an earlier run booked them. If that would
+  be under a salvage estimate, it may stop short by an immaterial amount.
+- That a schedule ends on a new salvage value, if the book value was at least that.
 - That no catch-up charges a month from the removal on, however late that's reported.
 - That a late removal answers for what was posted, and each other event only for what it changes.
 - That adding an estimate changes no earlier entry, and so no earlier book value.

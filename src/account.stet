@@ -165,14 +165,14 @@ fn Account.apply(edit self, event: Event, policy: Policy) {
   claim if succeeds { @has_right_disposals() }
 
   // An estimate changes no earlier charge and no disposal, and is never caught up itself. At most,
-  // a new salvage value brings forward the catch-up of an error that was there before it.
+  // a new salvage value brings forward the taking back of an overcharge that was there before it.
   claim @schedule == old @schedule
   claim if event.change is :estimate(estimate) {
     @disposals == old @disposals
       and (@catch_ups == old @catch_ups
         or (estimate.salvage is not none
           and @position.depreciation == (old @history).replay(@now).depreciation
-          and @position.depreciation != old @position.depreciation))
+          and @position.depreciation < old @position.depreciation))
   }
 
   claim if succeeds { @keeps_to_salvage(old @position, policy) }
@@ -210,12 +210,11 @@ fn Account.apply(edit self, event: Event, policy: Policy) {
   }
 }
 
-// A higher salvage value can stop the charges that were absorbing a small error. That error is then
-// caught up first, under the old terms, or the books would never come right.
+// A small overcharge can leave the book value under a new salvage value, where no charges are left
+// to absorb it. So it's taken back first, under the old terms.
 fn Account.clear_stranded_error(edit self, salvage: Amount, policy: Policy) {
   due = @history.replay(@now)
-  is_stranded = min(due.book_value(), @position.book_value()) < salvage
-  if is_stranded and due.depreciation != @position.depreciation {
+  if @position.book_value() < min(salvage, due.book_value()) {
     @settle(:posted_charges, :stranded_error, due, policy)
   }
 }
@@ -225,18 +224,23 @@ fn Account.settle(edit self, cause: Cause, nature: Nature, due: Position, policy
   @position.terms = due.terms
   month = month_of(@now)
   charged = @position.depreciation
-  amount = due.depreciation - charged
-  can_spread = @history.stop() is none and @position.can_finish(@now) and due.can_finish(@now)
-  reason = policy.judge(nature, amount, can_spread)
+  is_in_service = @history.stop() is none
+
+  // What was due can be past a salvage value that's been estimated since. A small error belongs to
+  // the future, so it stops at that value as the schedule does.
+  var amount = due.depreciation - charged
+  if is_in_service and amount < policy.materiality { amount = min(amount, @position.remaining()) }
+
+  reason = policy.judge(nature, amount, is_in_service and @position.can_finish(@now))
   @decisions.push(Decision { cause, month, treatment: reason.treatment, reason })
 
   if reason.treatment is :corrects_history and amount != 0 {
-    entry = CatchUp { cause, month, charged, due: due.depreciation, amount }
+    entry = CatchUp { cause, month, charged, due: charged + amount, amount }
     proof later_catch_up_keeps_rows(@ledger(), entry)
     proof later_catch_up_keeps_charges(@ledger(), entry, @opened, @now)
     proof next_catch_up_adds_up(@ledger(), entry)
     @catch_ups.push(entry)
-    @position.depreciation = due.depreciation
+    @position.depreciation = entry.due
   }
 }
 

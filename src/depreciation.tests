@@ -170,11 +170,12 @@ test "an error in the postings is kept apart from an estimate" {
   expect catch_ups(reworked) == [100] and charges(reworked) == [50; 12]
 }
 
-test "a small error isn't left behind when a salvage value stops the charges" {
-  reworked = roof(and_then(depot(posted: postings(6, 95)), "2026-07", new_salvage(each(610, 900))))
+test "a small overcharge isn't left behind when a salvage value stops the charges" {
+  salvage: Amount = each(590, 900)
+  reworked = roof(and_then(depot(posted: postings(6, 105)), "2026-07", new_salvage(salvage)))
   expect reasons(reworked) == [:immaterial_error, :cannot_be_spread, :changed_estimate]
-  expect catch_ups(reworked) == [30] and reworked.catch_ups[0].cause == :posted_charges
-  expect reworked.final_book_value == 600
+  expect catch_ups(reworked) == [-30] and reworked.catch_ups[0].cause == :posted_charges
+  expect reworked.final_book_value == min(salvage, 600)
 }
 
 test "a small error isn't caught up past a new salvage value" {
@@ -267,6 +268,12 @@ test "a small correction doesn't take a finished component under its salvage val
   finished = and_then(depot(), "2026-07", new_salvage(590))
   reworked = roof(and_then(finished, "2027-02", :correction(Correction { life_months: 11 })))
   expect reworked.catch_ups.is_empty() and reworked.final_book_value == 590
+}
+
+test "a material correction is caught up in full, even past a later salvage estimate" {
+  finished = and_then(depot(), "2026-07", new_salvage(500))
+  reworked = roof(and_then(finished, "2027-02", :correction(Correction { life_months: 8 })))
+  expect catch_ups(reworked) == [200] and reworked.final_book_value == 300
 }
 
 test "a cost can't be corrected to less than the salvage value" {

@@ -115,14 +115,15 @@ fn State.revise(edit self, story: Story, known: [Dated], now: Int, stop: Int?) -
   self = State { ..due, charged: @charged }
   if known.last()?.happening is some(:new_life(_) | :new_salvage(_) | :new_method(_)) { return 0 }
 
-  difference = due.charged - @charged
-  has_future = sold_in(known) is none
-    and not (stop is some(month) and month <= story.closed)
-    and now < @start + @life
-    and @cost - max(@charged, due.charged) >= @salvage
-  if has_future and not (is_an_error and difference.abs() >= story.materiality) { return 0 }
-  @charged = due.charged
-  difference
+  before = @charged
+  is_material = (due.charged - before).abs() >= story.materiality
+  is_gone = sold_in(known) is not none or (stop is some(month) and month <= story.closed)
+  has_future = not is_gone and now < @start + @life and @cost - before >= @salvage
+  if has_future and not (is_an_error and is_material) { return 0 }
+
+  most = if is_gone or is_material { due.charged } else { max(before, @cost - @salvage) }
+  @charged = min(due.charged, most)
+  @charged - before
 }
 
 fn expected_entries(story: Story, timeline: [Dated]) -> Entries {
@@ -137,7 +138,7 @@ fn expected_entries(story: Story, timeline: [Dated]) -> Entries {
       if booked_in(story, dated) != month { continue }
       if dated.happening is :new_salvage(salvage) {
         due = ideal(story, timeline[..at], month, stop).charged
-        if state.cost - max(state.charged, due) < salvage {
+        if state.charged > due and state.cost - state.charged < salvage {
           entries.catch_ups.push((month, due - state.charged))
           state.charged = due
         }

@@ -25,7 +25,7 @@ pub table Reason    | treatment: Treatment | explanation: Str {
   cannot_be_spread  | :corrects_history    | "the remaining life can't absorb it"
 }
 
-// What kind of change an event is, before its size is weighed. An error is stranded if a new
+// What kind of change an event is, before its size is weighed. An overcharge is stranded if a new
 // salvage value is about to stop the charges that were absorbing it.
 pub type Nature = estimate | error | stranded_error | future_credit | removal | late_removal
 

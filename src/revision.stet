@@ -62,7 +62,7 @@ pub type Cause = posted_charges | event(Text)
 pub data Decision { cause: Cause, month: YearMonth, treatment: Treatment, reason: Reason }
 
 // An entry that brings the depreciation charged before `month` to what was due. A negative amount
-// takes charges back.
+// takes charges back. For an immaterial error, `due` is only as much as the salvage value allows.
 pub data CatchUp { cause: Cause, month: YearMonth, charged: Money, due: Money, amount: Money }
 
 // An entry that takes a cost and its depreciation off the books. A negative gain is a loss. If the

@@ -5,7 +5,7 @@ import ./book { Book, Change, Estimate, Event, Posting }
 import ./helpers { and_then, depot, gains, is_accepted, roof }
 import ./money { Amount, Money, SignedAmount }
 import ./policy { Policy }
-import ./revision { Cause, Reworked }
+import ./revision { CatchUp, Cause, Reworked }
 import ./stories { Cents, Dated, Early, Figures, Gap, Happening, Months, Story, calendar_month }
 import ./terms { Method, Terms }
 
@@ -66,6 +66,7 @@ test "a schedule ends on a new salvage value, or charges no more if it's under t
   story: Story,
   gap: Gap,
   offset: Offset,
+  months: Months,
 ) {
   timeline = story.accepted(story.timeline())
   if not is_accepted(story.book(timeline)) { return }
@@ -80,6 +81,11 @@ test "a schedule ends on a new salvage value, or charges no more if it's under t
   if not is_accepted(book) { return }
 
   expect min(book_value, salvage) <= roof(book).final_book_value <= salvage
+
+  // Nor does a later run go any further.
+  closed = calendar_month(story.closed + months)
+  expect entries(roof(closed_through(book, closed)), _ => true)
+    == entries(roof(book), it => it > closed)
 }
 
 test "the books balance, and end on the salvage value unless that was raised or it's removed" (
@@ -116,6 +122,16 @@ test "after a catch-up, the schedule is as if the error had never been made" (
   expect roof(corrected).schedule.filter(row => row.month >= calendar_month(month))
     == roof(Story { ..strict, figures: truth }.book([])).schedule
       .filter(row => row.month >= calendar_month(month))
+}
+
+// A component ends where it would with no error. But if that's under a salvage estimate, an
+// immaterial undercharge is made up only as far as the estimate.
+fn expect_same_ending(reworked: Reworked, right: Reworked, materiality: Money) {
+  (ending, right_ending) = (reworked.final_book_value, right.final_book_value)
+  expect ending == right_ending
+    or (reworked.removed is none
+      and right_ending < ending <= reworked.terms.salvage
+      and ending - right_ending < materiality)
 }
 
 // The same book with no error ever made: its corrections, and the credits that count as errors, are
@@ -158,7 +174,8 @@ test "after a catch-up, a book with other events stands as if it had been record
 
   corrected = roof(book)
   right = roof(recorded_rightly(book))
-  expect corrected.terms == right.terms and corrected.final_book_value == right.final_book_value
+  expect corrected.terms == right.terms
+  expect_same_ending(corrected, right, book.policy.materiality)
   expect gains(corrected).sum(gain => gain) == gains(right).sum(gain => gain)
 
   decision = corrected.decisions[corrected.decisions.size - 1]
@@ -174,14 +191,24 @@ test "after a catch-up, a book with other events stands as if it had been record
   }
 }
 
-// All the depreciation that a component has by its removal, going by the first `known` events.
-fn due_at_removal(story: Story, timeline: [Dated], known: Int, sale: Dated) -> Money {
+// Whether a catch-up comes to all the depreciation that a component has by its removal, going by
+// the first `known` events. An immaterial one may stop short of that, on the salvage value.
+fn is_due_at_removal(
+  entry: CatchUp,
+  story: Story,
+  timeline: [Dated],
+  known: Int,
+  sale: Dated,
+) -> Bool {
   events = timeline[..known].filter(dated => dated != sale) + [sale]
   book = story.book(events.sorted_by(dated => dated.month))
-  if not is_accepted(book) { return 0 }  // By those events, it's removed before its start.
+  if not is_accepted(book) { return entry.due == 0 }  // By those events, it hasn't started.
 
   reworked = roof(book)
-  reworked.terms.cost - reworked.final_book_value
+  Terms { cost, salvage, .. } = reworked.terms
+  due = cost - reworked.final_book_value
+  entry.due == due
+    or (entry.due == cost - salvage < due and due - entry.charged < book.policy.materiality)
 }
 
 // A story's timeline, with a sale at its end if it has none, and that sale's place in it.
@@ -204,9 +231,11 @@ test "no catch-up charges a month from the removal on, however late that's repor
   if not is_accepted(told.book(timeline)) { return }
 
   // A catch-up may know of only some events, but never goes past the removal.
-  dues = List.filled_by(timeline.size + 1, known => due_at_removal(told, timeline, known, sale))
+  counts = List.filled_by(timeline.size + 1, known => known)
   for entry in roof(told.book(timeline)).catch_ups {
-    if entry.month >= calendar_month(sale.month) { expect dues.has(entry.due) }
+    if entry.month >= calendar_month(sale.month) {
+      expect counts.any(known => is_due_at_removal(entry, told, timeline, known, sale))
+    }
   }
 }
 
@@ -255,8 +284,8 @@ test "whatever was posted and whatever is immaterial, a schedule ends where it s
   timeline = story.accepted(story.timeline())
   if not is_accepted(story.book(timeline)) { return }
 
-  expect roof(story.book(timeline)).final_book_value
-    == roof(Story { ..story, posted: 0, materiality: 0 }.book(timeline)).final_book_value
+  right = roof(Story { ..story, posted: 0, materiality: 0 }.book(timeline))
+  expect_same_ending(roof(story.book(timeline)), right, Money.units(story.materiality))
 }
 
 test "figures from the whole of their ranges are reworked or refused, without a panic" (
