@@ -282,6 +282,18 @@ test "a cost can't be corrected to less than the salvage value" {
   ) fails Refusal { subject: :event("E2"), problem: :salvage_above_cost }
 }
 
+test "a correction to terms that make no sense is refused, even after an estimate" {
+  too_high = Change.correction(Correction { salvage: 5000 })
+  expect revise(
+    and_then(and_then(depot(), "2026-07", new_salvage(100)), "2026-08", too_high)
+  ) fails Refusal { subject: :event("E2"), problem: :salvage_above_cost }
+
+  too_long = Change.correction(Correction { life_months: 100_000 })
+  expect revise(
+    and_then(and_then(depot(), "2026-07", new_life(18)), "2026-08", too_long)
+  ) fails Refusal { subject: :event("E2"), problem: :past_the_calendar }
+}
+
 // Supplier credits
 
 fn credit(amount: Amount) -> Change { :supplier_credit(Credit { amount }) }
