@@ -18,6 +18,7 @@ pub type History {
   pub readonly events: ProofOnly<List<Event>> = proof_only([]),
 }
   claim @original == promises.corrected(@first, @events)
+  claim @original.make_sense()
   claim credited(@steps) == promises.credits(@events)
   claim outlook(@steps) == promises.outlook(@events)
   claim (@removed is not none) == @events.any(event => event.change is :removal(_))

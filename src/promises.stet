@@ -18,6 +18,7 @@ pub spec fn follows_events(reworked: Reworked, first: Terms, events: [Event], op
   Reworked { posted, decisions, catch_ups, disposals, schedule, .. } = reworked
   ledger = Ledger { first, events, posted, decisions, catch_ups, disposals, schedule }
   reworked.terms == terms_after(first, events)
+    and corrected(first, events).make_sense()
     and ledger.rows_are_right()
     and ledger.charges_are_right(open, period_count)
     and ledger.decides_every_event(open)

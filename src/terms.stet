@@ -21,6 +21,8 @@ pub fn Terms.end(self) -> Int { period_of(@start) + @life_months }
 
 pub spec fn Terms.depreciable(self) -> Money { @cost - @salvage }
 
+pub spec fn Terms.make_sense(self) -> Bool { @salvage <= @cost and @end() <= period_count }
+
 pub fn Terms.validate(self) {
   if @salvage > @cost { fail Problem.salvage_above_cost }
   if @end() > period_count { fail Problem.past_the_calendar }
