@@ -58,8 +58,10 @@
   however small, for what they change up to the removal. The write-off comes after them.
 - Booked credits are judged by the policy that's supplied now, so changing that rule shows up as a
   difference in the posted charges.
-- A correction is judged by the terms as they stand after it. So it may put the first salvage value
-  above the cost, if an estimate has since replaced that value.
+- Corrected terms have to make sense by themselves, and with the credits and the latest estimates.
+  A correction or a credit may leave the cost under a salvage value that an estimate has since
+  replaced, and nothing is then due for the months that had that value. But a corrected cost can't be
+  under the first salvage value, unless that's corrected with it.
 - The whole book is refused for an id that's unknown or used twice, a salvage value above the cost,
   credits above the cost, a posting or a `booked_in` in a month that isn't closed, a `booked_in`
   before its event, a removal before the start (even a corrected one), an estimate or a removal after

@@ -71,6 +71,7 @@ claims are on `revise`, and src/promises.stet spells most of them out.
 - Every component and replacement is there exactly once, and there are no others.
 - A component ends with the terms that its own events give it. Its posted total is the book's, and
   that, its catch-ups, its scheduled charges and its final book value add up to its cost.
+- Its terms as corrected have a salvage value of no more than the cost, and end by the year 9999.
 - Each open month is charged what the method gives, to the cent, for the book value by then and the
   terms that hold then. No month is skipped, and a later estimate has no say in those terms.
 - Each row shows that month's cost less all depreciation so far, and that's never under the salvage

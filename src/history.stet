@@ -97,7 +97,10 @@ pub fn History.record(edit self, event: Event, booked: Period) -> Nature {
       :estimate
     }
     :correction(correction) => {
-      @original = correction.applied_to(@original)
+      // These are checked by themselves, since an estimate can hide them from the latest terms.
+      corrected = correction.applied_to(@original)
+      corrected.validate()
+      @original = corrected
       :error
     }
     :supplier_credit(credit) => {

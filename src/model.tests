@@ -102,6 +102,8 @@ fn makes_sense(story: Story, known: [Dated]) -> Bool {
   state = ideal(story, known, booked_in(story, last), sold_in(known))
   is_sold = sold_in(known[..known.size - 1]) is not none
   if sold_in(known) is some(month) and month < state.start { return false }
+  corrected = first_recorded(story, known)
+  if corrected.salvage > corrected.cost { return false }
   state.salvage <= state.cost and match last.happening {
     :sale(_) | :new_life(_) | :new_salvage(_) | :new_method(_) => not is_sold
     else => true
