@@ -85,7 +85,8 @@ claims are on `revise`, and src/promises.stet spells most of them out.
   A component that isn't removed has no disposal.
 - Every new event has a decision, and an estimate's is for the future only. No catch-up or disposal is
   put down to an estimate, or to an event that's marked as booked.
-- A catch-up starts from the total that's been charged before it.
+- A catch-up starts from the total that's been charged before it, and comes with a decision in its
+  month that its cause corrects history.
 - No charge, catch-up or disposal is dated in a closed month.
 
 **The proofs take each catch-up's size as it comes,** and the book values, charges and gains after it

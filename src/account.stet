@@ -33,6 +33,7 @@ pub type Account {
   claim @ledger().rows_are_right()
   claim @ledger().charges_are_right(@opened, @now)
   claim @ledger().catch_ups_add_up()
+  claim promises.catch_ups_are_decided(@catch_ups, @decisions)
   claim every entry in @disposals { @opened <= period_of(entry.month) }
   claim if @history.removed is some(removed) {
     every row in @schedule { period_of(row.month) < removed }

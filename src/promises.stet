@@ -24,6 +24,7 @@ pub spec fn follows_events(reworked: Reworked, first: Terms, events: [Event], op
     and ledger.decides_every_event(open)
     and ledger.entries_have_causes(open)
     and ledger.catch_ups_add_up()
+    and catch_ups_are_decided(catch_ups, decisions)
     and ledger.is_removed_in(reworked.removed.map(month => period_of(month)))
     and ledger.disposals_are_right(reworked.terms.cost, reworked.final_book_value, open)
 }
@@ -110,6 +111,17 @@ pub spec fn Ledger.catch_ups_add_up(self) -> Bool {
     caught_up = @catch_ups[..at].sum(each => each.amount)
     entry.charged == @posted + caught_up + @charged_before(period_of(entry.month))
       and entry.amount == entry.due - entry.charged
+  }
+}
+
+// Each catch-up comes with a decision that its cause corrects history.
+pub spec fn catch_ups_are_decided(catch_ups: [CatchUp], decisions: [Decision]) -> Bool {
+  every entry in catch_ups {
+    any decision in decisions {
+      decision.cause == entry.cause
+        and decision.month == entry.month
+        and decision.treatment is :corrects_history
+    }
   }
 }
 
