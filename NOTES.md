@@ -12,6 +12,15 @@
 - **May a small overcharge be taken back because of an estimate?** If it leaves the book value under a
   new salvage value, no charges are left to absorb it. So it's taken back first, under the old terms,
   and reported against the posted charges. The other way is to leave it in the books for good.
+- **Should a difference in the postings change the gain of a removal that's already booked?** The book
+  doesn't say what was written off, so that's taken to have been right, and the difference is only
+  caught up. If the write-off was wrong too, as after a change to the rule for credits, the gain has
+  to be adjusted by hand. The other way is for a booked removal to give the amount written off.
+- **What if a credit leaves the cost under the salvage value?** The book is refused, even for a full
+  refund after a removal, until the salvage value is corrected. The other way is to lower it too.
+- **May a replacement start before the removal that brings it in?** It's charged from its own start,
+  beside the old component, and closed months are caught up even if the removal is only a forecast.
+  The other way is to refuse that.
 - **What does a policy hold?** The spec doesn't say. Here it has a materiality threshold for errors,
   and a rule for supplier credits. No policy can make an estimate correct history.
 - **Where does a catch-up go?** It's one amount, booked in an open month. It isn't split by

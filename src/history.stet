@@ -56,8 +56,8 @@ spec fn History.overpaid(self, steps: [Step]) -> Money {
   steps.sum(step => if @is_error(step) { step.credit() } else { Money(0) })
 }
 
-// A removal in a closed month is booked after the events that are dated before it. It has happened
-// already, though, so their catch-ups have to stop at it too.
+// A removal in a closed month is recorded after the events that are dated before it. It has
+// happened already, though, so their catch-ups have to stop at it too.
 pub fn History.new(original: Terms, policy: Policy, take late_removal: Event?) -> History {
   original.validate()
   History { policy, original, late_removal, first: proof_only(original) }
