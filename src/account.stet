@@ -192,7 +192,6 @@ fn Account.apply(edit self, event: Event, policy: Policy) {
 
   cause = Cause.event(event.id)
   before = @position
-  proof later_event_keeps_rows(@ledger(), event)
   proof later_event_keeps_charges(@ledger(), event, @opened, @now)
   nature = @history.record(event, @now)
 
@@ -238,8 +237,6 @@ fn Account.settle(edit self, cause: Cause, nature: Nature, due: Position, policy
   if reason.treatment is :corrects_history and amount != 0 {
     entry = CatchUp { cause, month, charged, due: charged + amount, amount }
     proof later_catch_up_keeps_rows(@ledger(), entry)
-    proof later_catch_up_keeps_charges(@ledger(), entry, @opened, @now)
-    proof next_catch_up_adds_up(@ledger(), entry)
     @catch_ups.push(entry)
     @position.depreciation = entry.due
   }

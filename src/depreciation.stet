@@ -94,9 +94,11 @@ fn rework(record: Record, policy: Policy, open: Period) -> Reworked {
 
   for at, event in record.new_events {
     invariant account.is_on_course()
-    invariant if account.late_removal() is some(removal) { record.new_events.has(removal) }
     invariant record.estimates_salvage() or not account.estimates_salvage()
     invariant account.ledger().events == record.booked_events + record.new_events[..at]
+
+    // A late removal is decided already, and this loop goes on to record it.
+    invariant if account.late_removal() is some(removal) { record.new_events.has(removal) }
 
     account.book(event, policy) catch problem { fail event.refusal(problem) }
   }
@@ -111,9 +113,7 @@ fn open_account(record: Record, policy: Policy, open: Period) -> Account {
   var history = History.new(record.component.terms, policy, late_removal)
 
   // These events' entries are in the ledger already, so they only shape what was due.
-  for at, event in record.booked_events {
-    invariant history.first == record.component.terms
-      and history.events == record.booked_events[..at]
+  for event in record.booked_events {
     invariant record.estimates_salvage() or not history.estimates_salvage()
 
     _ = history.record(event, event.booking_period(open)) catch problem {

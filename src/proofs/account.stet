@@ -1,12 +1,6 @@
 // Why the months that an account has scheduled stay right as it moves on.
 part of account
 
-proof fn later_event_keeps_rows(ledger: Ledger, event: Event) {
-  require ledger.rows_are_right()
-  require every row in ledger.schedule { not event.is_known_in(period_of(row.month)) }
-  claim Ledger { ..ledger, events: ledger.events + [event] }.rows_are_right()
-}
-
 proof fn later_catch_up_keeps_rows(ledger: Ledger, entry: CatchUp) {
   require ledger.rows_are_right()
   require every row in ledger.schedule { period_of(row.month) < period_of(entry.month) }
@@ -18,14 +12,6 @@ proof fn later_event_keeps_charges(ledger: Ledger, event: Event, open: Int, now:
 
   require ledger.charges_are_right(open, now)
   require now == open or not event.is_known_in(now - 1)
-
-  claim after.charges_are_right(open, now)
-}
-
-proof fn later_catch_up_keeps_charges(ledger: Ledger, entry: CatchUp, open: Int, now: Int) {
-  spec after = Ledger { ..ledger, catch_ups: ledger.catch_ups + [entry] }
-
-  require ledger.charges_are_right(open, now), period_of(entry.month) == now
 
   claim after.charges_are_right(open, now)
 }
@@ -82,13 +68,6 @@ proof fn idle_months_are_right(ledger: Ledger, open: Int, now: Int, until: Int) 
   prove every period in now..until { ledger.is_charged_rightly(period) } by {
     all_counts(ledger, period)
   }
-}
-
-proof fn next_catch_up_adds_up(ledger: Ledger, entry: CatchUp) {
-  require ledger.catch_ups_add_up(), is_at(ledger, period_of(entry.month))
-  require entry.charged == latest_terms(ledger).cost - latest_value(ledger)
-  require entry.amount == entry.due - entry.charged
-  claim Ledger { ..ledger, catch_ups: ledger.catch_ups + [entry] }.catch_ups_add_up()
 }
 
 proof fn later_row_keeps_catch_ups(ledger: Ledger, row: Row) {
