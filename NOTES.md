@@ -1,44 +1,44 @@
 # Notes
 
 ## Open questions about the spec
-- **What if a new salvage estimate is above the book value?** Two rules meet here. Ending on exactly
-  the new depreciable cost would mean taking back earlier charges, which an estimate may never do.
-  So the charges stop, and the book value stays where it is, under the new salvage value, as in
-  IAS 16. A later correction or credit can leave it under that value too.
-- **May a material error be caught up past a later salvage estimate?** The months before the estimate
-  were due under the old salvage value, and to cap them would let the estimate alter earlier periods.
-  So the error is caught up in full, as is any error at a removal, and the book value can fall under
-  the estimate. The other way is to stop at the estimate, and leave a material error uncorrected.
-- **May a small overcharge be taken back because of an estimate?** If it leaves the book value under a
-  new salvage value, no charges are left to absorb it. So it's taken back first, under the old terms,
-  and reported against the posted charges. The other way is to leave it in the books for good.
-- **Should a difference in the postings change the gain of a removal that's already booked?** The book
-  doesn't say what was written off, so that's taken to have been right, and the difference is only
-  caught up. If the write-off was wrong too, as after a change to the rule for credits, the gain has
-  to be adjusted by hand. The other way is for a booked removal to give the amount written off.
-- **What if a credit leaves the cost under the salvage value?** The book is refused, even for a full
-  refund after a removal, until the salvage value is corrected. The other way is to lower it too.
-- **May a replacement start before the removal that brings it in?** It's charged from its own start,
-  beside the old component, and closed months are caught up even if the removal is only a forecast.
-  The other way is to refuse that.
-- **What does a policy hold?** The spec doesn't say. Here it has a materiality threshold for errors,
-  and a rule for supplier credits. No policy can make an estimate correct history.
-- **Where does a catch-up go?** It's one amount, booked in an open month. It isn't split by
-  financial year, and no closed month is restated.
+- **Does a credit for the future stay in this year if it's booked before a late removal?** Its own
+  entries do. But it has lowered the cost that's written off, and the gain or loss is the removal's,
+  so all of that can go to retained earnings. The other way is to split the gain.
 
 ## Rules that must always hold
 1. A changed estimate never alters earlier periods.
-2. Depreciation never takes a component below its salvage value. The second open question has the
-   only exception.
+2. Depreciation never takes a component below its salvage value. The only exception is an error that's
+   caught up past a later salvage estimate.
 3. A finished schedule uses up the depreciable cost to the cent, unless the book value is under a
-   salvage estimate, as in the first two open questions.
+   salvage estimate.
 4. A removed component stops depreciating, in its schedule and in its catch-ups, while the rest of
    the asset continues.
 5. After a catch-up, the books stand where they would have if the error had never been made, except
    that an immaterial one stops at the salvage value.
 6. Nothing is booked twice, or into a closed month.
+7. Closing in steps, each from the last one's book, gives the same journal as closing at once.
+   Nothing is lost.
+8. Every entry balances, and the journal moves each component's cost and depreciation by just what
+   its revision says.
 
 ## Other rules
+- A policy holds a materiality threshold, a rule for supplier credits and, if it likes, the month
+  when the financial year starts. No policy can make an estimate correct history.
+- In a revision, a catch-up is one amount, booked in an open month. Only the journal splits it by
+  year, and no closed month is restated.
+- If a new salvage estimate is above the book value, the charges stop, and the book value stays where
+  it is, as in IAS 16. A later correction or credit can leave it under that value too.
+- A material error, or any error at a removal, is caught up in full, even past a later salvage
+  estimate, since those months were due under the old value.
+- A small overcharge that leaves the book value under a new salvage value is taken back first, under
+  the old terms, and reported against the posted charges.
+- A booked removal's gain is taken to have been right, so a difference in its postings is only caught
+  up. If the write-off was wrong too, as after a change to the rule for credits, the gain has to be
+  adjusted by hand.
+- A credit that leaves the cost under the salvage value refuses the book, even a full refund after a
+  removal, until the salvage value is corrected.
+- A replacement may start before the removal that brings it in. It's charged from its own start,
+  beside the old component, and closed months are caught up even if the removal is only a forecast.
 - Periods are whole months. The start month is charged in full, and the month of a removal isn't.
 - A month's charge is a share of what's left, rounded half up, so straight-line charges can differ by
   a cent. A month with no charge has no row.
@@ -76,3 +76,23 @@
   before its event, a removal before the start (even a corrected one), an estimate or a removal after
   a removal, or a life that runs past the year 9999. The command also refuses a field that it doesn't
   know.
+
+### Closing
+- Entries go by month, then by the revision's order of components, then as the revision books them,
+  with a cost before its catch-up, and the charge last. An entry's debits come before its credits.
+- A replacement's cost is an entry of the replacement, for the removal that brings it in. It's the
+  first of that month's, and is the cost as first recorded.
+- A material catch-up's earlier part is what was due before this financial year, as known at that
+  catch-up, less what's been charged for that time. If that's material too, it goes to retained
+  earnings, and the rest to expense. So does a material gain, loss or adjustment go there, if the
+  removal is dated before this year. Without `year_starts`, nothing does.
+- Whatever a credit for the future causes stays in this year. What it takes back counts for the year
+  that it's booked in, when a later catch-up works out what was due.
+- A close is refused if a catch-up in its months needs an earlier part, and the component was first
+  recorded as starting before this year, and has postings but none for earlier years.
+- The next book has a posting for each charge and catch-up, and a part that went to retained earnings
+  has its own, marked `earlier_years`. If a component's first posting would look like a total that
+  hides earlier years, a marked posting of 0 comes before it.
+- A close is refused if a posting in the next book, or a component's running total of them, would be
+  more than the largest amount, since that book couldn't be used.
+- The calendar's last month can be closed, though the next book then has no open month to revise.
