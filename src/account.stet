@@ -3,6 +3,7 @@ import ./book { Event, Posting }
 import ./calendar { Period, month_of, period_count, period_of }
 import ./history { History }
 import ./money { Amount, Money, SignedAmount }
+import ./movement { Effect, Movement }
 import ./policy { Nature, Policy }
 import ./position { Position }
 import ./promises { Ledger }
@@ -22,6 +23,7 @@ pub type Account {
   catch_ups: List<CatchUp> = [],
   disposals: List<Disposal> = [],
   schedule: List<Row> = [],
+  pub readonly movements: List<Movement> = [],  // All but the charges, in the order they're booked.
 }
   claim @opened <= @now
   claim @position.depreciation
@@ -221,6 +223,9 @@ fn Account.clear_stranded_error(edit self, salvage: Amount, policy: Policy) {
 
 // Takes up the terms of `due`, and catches up with its depreciation if the policy says so.
 fn Account.settle(edit self, cause: Cause, nature: Nature, due: Position, policy: Policy) {
+  added_cost = due.terms.cost - @position.terms.cost
+  if added_cost != 0 { @movements.push(@movement(cause, :cost(added_cost))) }
+
   @position.terms = due.terms
   month = month_of(@now)
   charged = @position.depreciation
@@ -237,6 +242,7 @@ fn Account.settle(edit self, cause: Cause, nature: Nature, due: Position, policy
   if reason.treatment is :corrects_history and amount != 0 {
     entry = CatchUp { cause, month, charged, due: charged + amount, amount }
     proof later_catch_up_keeps_rows(@ledger(), entry)
+    @movements.push(@movement(cause, :catch_up(amount)))
     @catch_ups.push(entry)
     @position.depreciation = entry.due
   }
@@ -244,7 +250,13 @@ fn Account.settle(edit self, cause: Cause, nature: Nature, due: Position, policy
 
 fn Account.write_off(edit self, cause: Cause, cost: Money, depreciation: Money, proceeds: Amount) {
   gain = proceeds - (cost - depreciation)
-  @disposals.push(Disposal { cause, month: month_of(@now), cost, depreciation, proceeds, gain })
+  entry = Disposal { cause, month: month_of(@now), cost, depreciation, proceeds, gain }
+  @movements.push(@movement(cause, :disposal(entry)))
+  @disposals.push(entry)
+}
+
+fn Account.movement(self, cause: Cause, take effect: Effect) -> Movement {
+  Movement { month: month_of(@now), event: if cause is :event(id) { id } else { none }, effect }
 }
 
 // Schedules the charges for the periods before `until`.

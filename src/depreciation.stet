@@ -1,9 +1,10 @@
-// The library's entry point. It uses no files and no clock, so the same book always gives the same
+// Revises a book. The library uses no files and no clock, so the same book always gives the same
 // revision.
 import ./account { Account }
 import ./book { Book, Component }
 import ./calendar { Period, month_of, period_of }
 import ./history { History }
+import ./movement { Movement }
 import ./policy { Policy }
 import ./promises
 import ./refusal { Problem, Refusal }
@@ -52,9 +53,7 @@ pub fn revise(book: Book) -> Revision {
     }
   }
 
-  open = Period.of(period_of(book.closed_through) + 1)
-    else fail Refusal { subject: :book, problem: :past_the_calendar }
-
+  open = first_open_period(book)
   var components = List<Reworked>()
   records = register.records(book, open)
   for at, record in records {
@@ -66,26 +65,34 @@ pub fn revise(book: Book) -> Revision {
         and promises.are_kept(components[i], records[i].component, records[i].events(), open)
     }
 
-    components.push(rework(record, book.policy, open))
+    components.push(rework(record, book.policy, open).reworked)
   }
 
   Revision { open_month: month_of(open), components }
 }
 
+pub fn first_open_period(book: Book) -> Period {
+  Period.of(period_of(book.closed_through) + 1)
+    else fail Refusal { subject: :book, problem: :past_the_calendar }
+}
+
+// A component's revision, and the movements that it booked on the way, apart from its charges.
+pub data Worked { reworked: Reworked, movements: List<Movement> }
+
 // Each component is reworked alone, so nothing that happens to one can affect another.
-fn rework(record: Record, policy: Policy, open: Period) -> Reworked {
+pub fn rework(record: Record, policy: Policy, open: Period) -> Worked {
   proved require record.is_split()
 
   claim if succeeds {
-    result.adds_up()
-      and result.is_finished()
-      and result.stops_at_removal()
-      and result.starts_in(open)
+    result.reworked.adds_up()
+      and result.reworked.is_finished()
+      and result.reworked.stops_at_removal()
+      and result.reworked.starts_in(open)
   }
 
   claim if succeeds {
-    result.asset == record.asset
-      and promises.are_kept(result, record.component, record.events(), open)
+    result.reworked.asset == record.asset
+      and promises.are_kept(result.reworked, record.component, record.events(), open)
   }
 
   var account = open_account(record, policy, open) catch Problem(problem) {
@@ -103,7 +110,8 @@ fn rework(record: Record, policy: Policy, open: Period) -> Reworked {
     account.book(event, policy) catch problem { fail event.refusal(problem) }
   }
 
-  account.finish(record.asset, record.component.id)
+  movements = account.movements
+  Worked { reworked: account.finish(record.asset, record.component.id), movements }
 }
 
 fn open_account(record: Record, policy: Policy, open: Period) -> Account {

@@ -1,4 +1,4 @@
-// Why a book can't be revised.
+// Why a book can't be revised or closed.
 
 pub data Refusal { subject: Subject, problem: Problem }
 
@@ -17,6 +17,7 @@ pub table Problem      | message: Str {
   booked_in_open_month | "it's marked as booked in a month that isn't closed"
   booked_too_early     | "it's marked as booked before it happened"
   posted_too_much      | "the posted charges add up to more than the largest amount"
+  already_closed       | "that month is closed already"
 }
 
 pub Refusal is Shown {

@@ -1,0 +1,116 @@
+import json
+import ./book { Change, Component, Correction, Credit, Estimate, Posting, Removal }
+import ./helpers { and_then, depot, month, one_year, postings }
+import ./money { Amount }
+import ./terms { Terms }
+
+// An entry on one line, with its credits as negative amounts.
+fn Entry.summary(self) -> Text {
+  lines = @lines.map(line => "{line.account.name} {line.amount().text().without_trailing_zeros()}")
+  cause = @event.map(id => " for {id}") else ""
+  "{@month} {@component} {@kind.name}{cause}: {lines.join(", ")}"
+}
+
+fn entries(book: Book, through: Str) -> List<Text> {
+  close(book, month(through)).journal.entries.map(entry => entry.summary())
+}
+
+fn true_cost(cost: Amount) -> Change { :correction(Correction { cost }) }
+
+fn credit(amount: Amount) -> Change { :supplier_credit(Credit { amount }) }
+
+fn sale(proceeds: Amount) -> Change { :removal(Removal { proceeds }) }
+
+fn replacement(start: Str) -> Change {
+  terms = Terms { ..one_year(), cost: 2400, start: month(start) }
+  :removal(Removal { replacement: Component { id: "new", terms } })
+}
+
+const example_json: Str = embed "../examples/depot.json"
+
+fn example() -> Book { json.decode_strict<Book>(example_json) }
+
+// The journal
+
+test "the example's journal" {
+  expect entries(example(), "2027-04") == [
+    "2027-01 roof charge: expense 400, accumulated_depreciation -400",
+    "2027-01 lift cost for rebate: clearing 1800, cost -1800",
+    "2027-01 lift catch_up for rebate: accumulated_depreciation 600, expense -600",
+    "2027-01 lift charge: expense 300, accumulated_depreciation -300",
+    "2027-02 roof charge: expense 400, accumulated_depreciation -400",
+    "2027-02 lift charge: expense 300, accumulated_depreciation -300",
+    "2027-03 roof charge: expense 400, accumulated_depreciation -400",
+    "2027-03 lift charge: expense 300, accumulated_depreciation -300",
+    "2027-04 roof disposal for storm: "
+      + "accumulated_depreciation 39600, clearing 500, gain_or_loss 7900, cost -48000",
+    "2027-04 lift charge: expense 300, accumulated_depreciation -300",
+    "2027-04 new-roof cost for storm: cost 60000, clearing -60000",
+    "2027-04 new-roof charge: expense 1250, accumulated_depreciation -1250",
+  ]
+}
+
+test "a closed month is refused, and so is a book that can't be revised" {
+  expect close(depot(), month(each("2026-06", "2025-01"))) fails Refusal {
+    subject: :book,
+    problem: :already_closed,
+  }
+
+  // The event at fault is later than the months that are closed.
+  expect close(and_then(depot(), "2026-11", credit(1200.01)), month("2026-07")) fails Refusal {
+    subject: :event("E1"),
+    problem: :credits_above_cost,
+  }
+}
+
+test "a cost moves even if nothing is caught up" {
+  expect entries(and_then(depot(), "2026-07", true_cost(1260)), "2026-07") == [
+    "2026-07 roof cost for E1: cost 60, clearing -60",
+    "2026-07 roof charge: expense 110, accumulated_depreciation -110",
+  ]
+}
+
+test "zero lines and empty entries are left out" {
+  free = depot(Terms { ..one_year(), cost: 0 }, [])
+  expect entries(and_then(and_then(free, "2026-07", credit(0)), "2026-08", sale(0)), "2026-12")
+    == []
+  expect entries(and_then(depot(), "2026-07", sale(600)), "2026-12")
+    == ["2026-07 roof disposal for E1: accumulated_depreciation 600, clearing 600, cost -1200"]
+}
+
+test "a month's entries go as the revision books them" {
+  late = and_then(and_then(depot(), "2026-03", true_cost(1260)), "2026-05", sale(0))
+  expect entries(and_then(late, "2026-07", true_cost(1200)), "2026-07") == [
+    "2026-07 roof catch_up for E2: accumulated_depreciation 200, expense -200",
+    "2026-07 roof cost for E1: cost 60, clearing -60",
+    "2026-07 roof catch_up for E1: expense 20, accumulated_depreciation -20",
+    "2026-07 roof disposal for E2: accumulated_depreciation 420, gain_or_loss 840, cost -1260",
+    "2026-07 roof cost for E3: clearing 60, cost -60",
+    "2026-07 roof catch_up for E3: accumulated_depreciation 20, expense -20",
+    "2026-07 roof disposal for E3: cost 60, accumulated_depreciation -20, gain_or_loss -40",
+  ]
+
+  // The overcharge is taken back only when the estimate strands it.
+  corrected = and_then(depot(posted: postings(6, 105)), "2026-07", true_cost(1212))
+  expect entries(and_then(corrected, "2026-07", :estimate(Estimate { salvage: 900 })), "2026-07")
+    == [
+      "2026-07 roof cost for E1: cost 12, clearing -12",
+      "2026-07 roof catch_up: accumulated_depreciation 24, expense -24",
+    ]
+}
+
+test "a replacement's cost comes when its removal is booked, whenever it starts" {
+  late = and_then(depot(posted: postings(4, 100)), "2026-05", replacement("2026-05"))
+  expect entries(late, "2026-07")[1..] == [
+    "2026-07 new cost for E1: cost 2400, clearing -2400",
+    "2026-07 new catch_up: expense 400, accumulated_depreciation -400",
+    "2026-07 new charge: expense 200, accumulated_depreciation -200",
+  ]
+
+  early = and_then(depot(), "2026-08", replacement("2026-07"))
+  expect entries(early, "2026-08").filter(entry => entry.contains(" new ")) == [
+    "2026-07 new charge: expense 200, accumulated_depreciation -200",
+    "2026-08 new cost for E1: cost 2400, clearing -2400",
+    "2026-08 new charge: expense 200, accumulated_depreciation -200",
+  ]
+}

@@ -1,0 +1,43 @@
+// The ledger entries that close some months.
+import time { YearMonth }
+import ./money { Money }
+
+pub data Journal { from: YearMonth, through: YearMonth, entries: List<Entry> }
+
+pub data Entry {
+  month: YearMonth,
+  asset: Text,
+  component: Text,
+  kind: Kind,
+  event: Text?,  // A charge has none, and nor has a catch-up of the posted charges.
+  lines: List<Line>,
+}
+
+pub type Kind = cost | catch_up | disposal | charge
+
+pub type LedgerAccount =
+  | cost
+  | accumulated_depreciation
+  | expense
+  | gain_or_loss
+  | retained_earnings
+  | clearing
+
+pub type Positive = Money where it > 0
+
+pub data Line { account: LedgerAccount, debit: Positive? = none, credit: Positive? = none }
+  where (debit is none) != (credit is none)
+
+// The debit, or the credit as a negative amount.
+pub fn Line.amount(self) -> Money { Money(@debit else 0) - Money(@credit else 0) }
+
+// Positive amounts are debits, and come first. Negative ones are credits, and zeros are left out.
+pub fn lines(amounts: [(LedgerAccount, Money)]) -> List<Line> {
+  var debits = List<Line>(), credits = List<Line>()
+  for (account, amount) in amounts {
+    if amount > 0 { debits.push(Line { account, debit: amount }) }
+    if amount < 0 { credits.push(Line { account, credit: -amount }) }
+  }
+
+  debits + credits
+}
