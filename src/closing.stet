@@ -1,14 +1,18 @@
-// Closes months: turns what a revision books in them into a journal.
+// Closes months: turns what a revision books in them into a journal, and the next run's book.
 import time { YearMonth }
-import ./book { Book }
+import ./book { Book, Component, Posting }
 import ./calendar { Period, month_of, period_of }
+import ./card { Card }
 import ./depreciation { Worked }
-import ./journal { Entry, Journal, Kind, Line }
-import ./movement { Effect, Movement }
+import ./journal { Entry, Journal }
+import ./movement { Movement }
 import ./refusal { Refusal }
 import ./register
 
-pub data Closing { journal: Journal }
+pub data Closing { journal: Journal, next_book: Book }
+
+// The ids of an asset and of its component.
+type Name = (Text, Text)
 
 // Closes the months from the open one to `through`. Fails with a Refusal if that's closed already,
 // or if the book can't be revised.
@@ -19,31 +23,59 @@ pub fn close(book: Book, through: YearMonth) -> Closing {
   if period_of(through) < open { fail Refusal { subject: :book, problem: :already_closed } }
 
   arrivals = arrivals_in(book, open)
-  var entries = List<Entry>()
+  var entries = List<Entry>(), postings = Map<Name, List<Posting>>()
   for at, record in records {
-    arrival = copy arrivals.get((record.asset, record.component.id))
-    for movement in movements_through(all_worked[at], arrival, through) {
-      (kind, lines) = journalize(movement.effect)
-      if lines.is_empty() { continue }
-
-      entries.push(Entry {
-        month: movement.month,
-        asset: record.asset,
-        component: record.component.id,
-        kind,
-        event: movement.event,
-        lines,
-      })
+    name = (record.asset, record.component.id)
+    movements = movements_through(all_worked[at], copy arrivals.get(name), through)
+    var card = Card.new(record.asset, record.component, all_worked[at].reworked.posted)
+    for movement in movements {
+      card.enter(movement) catch problem {
+        fail Refusal { subject: :component(record.asset, record.component.id), problem }
+      }
     }
+
+    entries.extend(card.entries)
+    postings[name] = card.component.posted
   }
 
   entries.sort_by_int(entry => period_of(entry.month))
-  Closing { journal: Journal { from: month_of(open), through, entries } }
+  Closing {
+    journal: Journal { from: month_of(open), through, entries },
+    next_book: next_book(book, postings, open, through),
+  }
 }
 
-// The cost of each replacement whose removal is still to be booked, by its asset and its id.
-fn arrivals_in(book: Book, open: Period) -> Map<(Text, Text), Movement> {
-  var arrivals = Map<(Text, Text), Movement>()
+fn next_book(
+  take book: Book,
+  postings: Map<Name, List<Posting>>,
+  open: Period,
+  through: YearMonth,
+) -> Book {
+  for edit asset in book.assets {
+    for edit component in asset.components { repost(edit component, asset.id, postings) }
+  }
+
+  for edit event in book.events {
+    booked = event.booking_period(open)
+    if booked <= period_of(through) { event.booked_in = month_of(booked) }
+
+    // A replacement can be charged while its removal is still a forecast.
+    if edit event.change is :removal(removal) and edit removal.replacement is some(replacement) {
+      repost(edit replacement, event.asset, postings)
+    }
+  }
+
+  book.closed_through = through
+  book
+}
+
+fn repost(edit component: Component, asset: Str, postings: Map<Name, List<Posting>>) {
+  component.posted = postings.get((asset, component.id)) else panic("every component has a record")
+}
+
+// The cost of each replacement whose removal is still to be booked.
+fn arrivals_in(book: Book, open: Period) -> Map<Name, Movement> {
+  var arrivals = Map<Name, Movement>()
   for event in book.events {
     if event.booked_in is none
         and event.change is :removal(removal)
@@ -75,23 +107,4 @@ fn movements_through(
   movements.retain(movement => period_of(movement.month) <= period_of(through))
   movements.sort_by_int(movement => period_of(movement.month))
   movements
-}
-
-fn journalize(effect: Effect) -> (Kind, List<Line>) {
-  match effect {
-    :cost(amount) => (:cost, journal.lines([(:cost, amount), (:clearing, -amount)]))
-    :charge(amount) =>
-      (:charge, journal.lines([(:expense, amount), (:accumulated_depreciation, -amount)]))
-    :catch_up(amount) =>
-      (:catch_up, journal.lines([(:expense, amount), (:accumulated_depreciation, -amount)]))
-    :disposal(disposal) => (
-      :disposal,
-      journal.lines([
-        (:accumulated_depreciation, disposal.depreciation),
-        (:clearing, disposal.proceeds),
-        (:gain_or_loss, -disposal.gain),
-        (:cost, -disposal.cost),
-      ]),
-    )
-  }
 }

@@ -1,7 +1,7 @@
 import json
-import ./book { Change, Component, Correction, Credit, Estimate, Posting, Removal }
+import ./book { Change, Correction, Credit, Estimate, Removal }
 import ./helpers { and_then, depot, month, one_year, postings }
-import ./money { Amount }
+import ./money { Amount, SignedAmount, max_amount }
 import ./terms { Terms }
 
 // An entry on one line, with its credits as negative amounts.
@@ -113,4 +113,55 @@ test "a replacement's cost comes when its removal is booked, whenever it starts"
     "2026-08 new cost for E1: cost 2400, clearing -2400",
     "2026-08 new charge: expense 200, accumulated_depreciation -200",
   ]
+}
+
+// The next book
+
+fn closed(book: Book, through: Str) -> Book { close(book, month(through)).next_book }
+
+fn posting(when: Str, amount: SignedAmount) -> Posting { Posting { month: month(when), amount } }
+
+test "the example's next book" {
+  next = closed(example(), "2027-04")
+  expect next.closed_through == month("2027-04")
+  expect next.events.map(event => event.booked_in else month("9999-12"))
+    == [month("2027-01"), month("2027-01"), month("2027-04")]
+
+  components = depreciation.revise(next).components
+  expect components.map(reworked => reworked.posted) == [39_600, 6600, 1250]
+  for reworked in components {
+    expect reworked.decisions == [] and reworked.catch_ups == [] and reworked.disposals == []
+  }
+}
+
+test "the next book is the same but for what's booked, and later events stay forecasts" {
+  var expected = example()
+  expected.closed_through = month("2027-01")
+  expected.assets[0].components[0].posted.push(posting("2027-01", 400))
+  expected.assets[0].components[1].posted += [posting("2027-01", -600), posting("2027-01", 300)]
+  expected.events[0].booked_in = month("2027-01")
+  expected.events[1].booked_in = month("2027-01")
+  expect closed(example(), "2027-01") == expected
+}
+
+test "a replacement keeps its postings while its removal is a forecast, and costs only once" {
+  july = closed(and_then(depot(), "2026-08", replacement("2026-07")), "2026-07")
+  expect july.events[0].booked_in is none
+  expect depreciation.revise(july).components[1].posted == 200
+  expect entries(closed(july, "2026-08"), "2026-09")
+    == ["2026-09 new charge: expense 200, accumulated_depreciation -200"]
+}
+
+test "a close is refused if the next book couldn't hold its postings" {
+  terms = Terms { ..one_year(), cost: max_amount, life_months: 6 }
+  expect depreciation.revise(closed(depot(terms, []), "2026-07")).components[0].posted == max_amount
+  expect close(depot(terms, [posting("2026-06", -0.01)]), month("2026-07")) fails Refusal {
+    subject: :component("depot", "roof"),
+    problem: :too_much_to_post,
+  }
+}
+
+test "the calendar's last month can be closed" {
+  expect entries(depot(), "9999-12") == entries(depot(), "2026-12")
+  expect closed(depot(), "9999-12").closed_through == month("9999-12")
 }
