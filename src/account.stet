@@ -3,7 +3,7 @@ import ./book { Event, Posting }
 import ./calendar { Period, month_of, period_count, period_of }
 import ./history { History }
 import ./money { Amount, Money, SignedAmount }
-import ./movement { Effect, Movement }
+import ./movement { EarlierYears, Effect, Movement }
 import ./policy { Nature, Policy }
 import ./position { Position }
 import ./promises { Ledger }
@@ -241,8 +241,11 @@ fn Account.settle(edit self, cause: Cause, nature: Nature, due: Position, policy
 
   if reason.treatment is :corrects_history and amount != 0 {
     entry = CatchUp { cause, month, charged, due: charged + amount, amount }
+    earlier = policy.cutoff(nature, amount, @now)
+      .map(year_start => EarlierYears { year_start, due: @history.due_before(year_start) })
+
     proof later_catch_up_keeps_rows(@ledger(), entry)
-    @movements.push(@movement(cause, :catch_up(amount)))
+    @movements.push(@movement(cause, :catch_up(amount, earlier)))
     @catch_ups.push(entry)
     @position.depreciation = entry.due
   }

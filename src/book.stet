@@ -46,7 +46,17 @@ pub data Component {
 
 // Depreciation that's in the ledger. A month may have several postings, and one posting may bring
 // forward the total of many months.
-pub data Posting { month: YearMonth, amount: SignedAmount }
+pub data Posting {
+  month: YearMonth,
+  amount: SignedAmount,
+  earlier_years: Bool = false,  // It counts for the years before its month's.
+}
+
+// Whether it's for the years before the one that begins at `year_start`. Its month is never in a
+// later year than that.
+pub fn Posting.counts_before(self, year_start: Period) -> Bool {
+  @earlier_years or period_of(@month) < year_start
+}
 
 pub data Event {
   id: Text,

@@ -2,27 +2,29 @@
 import time { YearMonth }
 import ./book { Component, Posting }
 import ./journal { Entry, Kind, LedgerAccount }
-import ./money { Money, SignedAmount }
-import ./movement { Movement }
+import ./money { Money, SignedAmount, max_amount }
+import ./movement { EarlierYears, Movement }
+import ./policy { Policy }
 import ./refusal { Problem }
 
 pub type Card {
+  policy: Policy,
   asset: Text,
   pub readonly component: Component,  // With the postings for the entries below.
   posted: Money,                      // The total of its postings.
   pub readonly entries: List<Entry> = [],
 }
 
-pub fn Card.new(asset: Str, take component: Component, posted: Money) -> Card {
-  Card { asset, component, posted }
+pub fn Card.new(policy: Policy, asset: Str, take component: Component, posted: Money) -> Card {
+  Card { policy, asset, component, posted }
 }
 
 // Movements have to come in the order that they're booked.
 pub fn Card.enter(edit self, movement: Movement) {
   match movement.effect {
     :cost(amount) => @add_entry(movement, :cost, [(:cost, amount), (:clearing, -amount)])
-    :charge(amount) => @depreciate(movement, :charge, amount)
-    :catch_up(amount) => @depreciate(movement, :catch_up, amount)
+    :charge(amount) => @depreciate(movement, :charge, amount, 0)
+    :catch_up(amount, earlier) => @depreciate(movement, :catch_up, amount, @retained_part(earlier))
     :disposal(disposal) => @add_entry(movement, :disposal, [
       (:accumulated_depreciation, disposal.depreciation),
       (:clearing, disposal.proceeds),
@@ -32,16 +34,45 @@ pub fn Card.enter(edit self, movement: Movement) {
   }
 }
 
-fn Card.depreciate(edit self, movement: Movement, kind: Kind, amount: Money) {
-  @post(movement.month, amount)
-  @add_entry(movement, kind, [(:expense, amount), (:accumulated_depreciation, -amount)])
+// `retained` is the part of the amount that goes to retained earnings.
+fn Card.depreciate(
+  edit self,
+  movement: Movement,
+  kind: Kind,
+  amount: Money,
+  retained: SignedAmount,
+) {
+  @post(movement.month, retained, earlier_years: true)
+  @post(movement.month, amount - retained)
+  @add_entry(movement, kind, [
+    (:retained_earnings, retained),
+    (:expense, amount - retained),
+    (:accumulated_depreciation, -amount),
+  ])
+}
+
+// A catch-up's earlier part, or 0 if it needs none or that's immaterial.
+fn Card.retained_part(self, earlier: EarlierYears?) -> SignedAmount {
+  EarlierYears { year_start, due } = earlier else return 0
+
+  // Only the total of all the postings is known to fit in 64 bits.
+  var cents = i128(due.units)
+  for posting in @component.posted {
+    if posting.counts_before(year_start) { cents -= posting.amount.units }
+  }
+
+  if cents.abs() > max_amount.units { fail Problem.too_much_to_post }
+  part = Money.units(Int(cents))
+  if @policy.is_material(part) { part } else { 0 }
 }
 
 // The next run has to be able to read each posting, and to add them up.
-fn Card.post(edit self, month: YearMonth, amount: Money) {
-  posting = Posting { month, amount: SignedAmount.of(amount) else fail Problem.too_much_to_post }
+fn Card.post(edit self, month: YearMonth, change: Money, earlier_years: Bool = false) {
+  if change == 0 { return }
+
+  amount = SignedAmount.of(change) else fail Problem.too_much_to_post
   @posted = SignedAmount.of(@posted + amount) else fail Problem.too_much_to_post
-  @component.posted.push(posting)
+  @component.posted.push(Posting { month, amount, earlier_years })
 }
 
 fn Card.add_entry(edit self, movement: Movement, kind: Kind, amounts: [(LedgerAccount, Money)]) {

@@ -27,7 +27,7 @@ pub fn close(book: Book, through: YearMonth) -> Closing {
   for at, record in records {
     name = (record.asset, record.component.id)
     movements = movements_through(all_worked[at], copy arrivals.get(name), through)
-    var card = Card.new(record.asset, record.component, all_worked[at].reworked.posted)
+    var card = Card.new(book.policy, record.asset, record.component, all_worked[at].reworked.posted)
     for movement in movements {
       card.enter(movement) catch problem {
         fail Refusal { subject: :component(record.asset, record.component.id), problem }

@@ -1,8 +1,10 @@
 import json
+import time
 import ./book { Change, Correction, Credit, Estimate, Removal }
 import ./helpers { and_then, depot, month, one_year, postings }
 import ./money { Amount, SignedAmount, max_amount }
-import ./terms { Terms }
+import ./policy { Policy }
+import ./terms { Life, Terms }
 
 // An entry on one line, with its credits as negative amounts.
 fn Entry.summary(self) -> Text {
@@ -164,4 +166,121 @@ test "a close is refused if the next book couldn't hold its postings" {
 test "the calendar's last month can be closed" {
   expect entries(depot(), "9999-12") == entries(depot(), "2026-12")
   expect closed(depot(), "9999-12").closed_through == month("9999-12")
+}
+
+// Earlier years
+
+// One straight-line component, under the policy that the ticket's cases have.
+fn case(cost: Amount, start: Str, life_months: Life, posted: List<Posting>, through: Str) -> Book {
+  terms = Terms { cost, start: month(start), life_months, method: :straight_line }
+  Book {
+    ..depot(terms, posted),
+    closed_through: month(through),
+    policy: Policy { materiality: 100, supplier_credits: :future_only, year_starts: 1 },
+  }
+}
+
+fn with_year(take book: Book, year_starts: time.Month?) -> Book {
+  book.policy.year_starts = year_starts
+  book
+}
+
+fn with_materiality(take book: Book, materiality: Amount) -> Book {
+  book.policy.materiality = materiality
+  book
+}
+
+fn four_years_wrong() -> Book {
+  posted = [posting("2026-12", 48_000), posting("2027-03", 3000)]
+  and_then(case(120_000, "2023-01", 120, posted, "2027-03"), "2027-04", true_cost(150_000))
+}
+
+test "a catch-up's earlier part goes to retained earnings" {
+  expect entries(four_years_wrong(), "2027-04") == [
+    "2027-04 roof cost for E1: cost 30000, clearing -30000",
+    "2027-04 roof catch_up for E1: "
+      + "retained_earnings 12000, expense 750, accumulated_depreciation -12750",
+    "2027-04 roof charge: expense 1250, accumulated_depreciation -1250",
+  ]
+  expect entries(with_year(four_years_wrong(), 4), "2027-04")[1]
+    == "2027-04 roof catch_up for E1: retained_earnings 12750, accumulated_depreciation -12750"
+  expect entries(with_year(four_years_wrong(), none), "2027-04")[1]
+    == "2027-04 roof catch_up for E1: expense 12750, accumulated_depreciation -12750"
+}
+
+test "a part that went to retained earnings counts for the years before" {
+  next = closed(four_years_wrong(), "2027-04")
+  expect next.assets[0].components[0].posted[2..] == [
+    Posting { ..posting("2027-04", 12_000), earlier_years: true },
+    posting("2027-04", 750),
+    posting("2027-04", 1250),
+  ]
+
+  may = [
+    "2027-05 roof cost for E2: clearing 6000, cost -6000",
+    "2027-05 roof catch_up for E2: "
+      + "accumulated_depreciation 2600, retained_earnings -2400, expense -200",
+    "2027-05 roof charge: expense 1200, accumulated_depreciation -1200",
+  ]
+  expect entries(and_then(next, "2027-05", true_cost(144_000)), "2027-05") == may
+  expect entries(and_then(four_years_wrong(), "2027-05", true_cost(144_000)), "2027-05")[3..] == may
+}
+
+fn life_too_long(posted: List<Posting>) -> Book {
+  true_life = Change.correction(Correction { life_months: 24 })
+  and_then(case(12_000, "2024-01", 48, posted, "2027-06"), "2027-07", true_life)
+}
+
+test "the rest of a catch-up can have the other sign" {
+  expect entries(life_too_long([posting("2026-12", 9000), posting("2027-06", 1500)]), "2027-07")
+    == [
+      "2027-07 roof catch_up for E1: "
+        + "retained_earnings 3000, expense -1500, accumulated_depreciation -1500",
+    ]
+}
+
+test "an immaterial earlier part stays in this year" {
+  posted = [posting("2026-12", 100), posting("2027-06", 600)]
+  book = and_then(case(12_000, "2026-12", 120, posted, "2027-06"), "2027-07", true_cost(18_000))
+  expect entries(with_materiality(book, each(100, 50.01)), "2027-07")[1]
+    == "2027-07 roof catch_up for E1: expense 350, accumulated_depreciation -350"
+  expect entries(with_materiality(book, 50), "2027-07")[1]
+    == "2027-07 roof catch_up for E1: "
+      + "retained_earnings 50, expense 300, accumulated_depreciation -350"
+}
+
+test "what a credit for the future takes back stays in its year, even after a correction" {
+  used_up = case(1200, "2025-01", 12, [posting("2025-12", 1200)], "2027-01")
+  credited = and_then(used_up, "2027-02", credit(300))
+  expect entries(credited, "2027-02")[1]
+    == "2027-02 roof catch_up for E1: accumulated_depreciation 300, expense -300"
+
+  when = each("2027-03", "2028-03")
+  expect entries(and_then(credited, when, true_cost(1800)), when)[3]
+    == "{when} roof catch_up for E2: retained_earnings 600, accumulated_depreciation -600"
+}
+
+test "a credit that's an error is caught up for earlier years" {
+  var book = case(1200, "2025-01", 12, [posting("2025-12", 1200)], "2027-01")
+  book.policy.supplier_credits = :correct_history
+  expect entries(and_then(book, "2027-02", credit(300)), "2027-02")[1]
+    == "2027-02 roof catch_up for E1: accumulated_depreciation 300, retained_earnings -300"
+}
+
+test "the calendar's first year has no years before it" {
+  expect entries(with_year(case(1200, "0000-01", 12, [], "0000-02"), 4), "0000-03")[0]
+    == "0000-03 roof catch_up: expense 200, accumulated_depreciation -200"
+}
+
+test "an earlier part that's too large to post is refused" {
+  seesaw = List.filled_by(200, at => if at % 2 == 0 {
+    posting("2026-12", max_amount)
+  } else {
+    posting("2027-01", -max_amount)
+  })
+
+  expect close(case(1200, "2026-01", 12, seesaw, "2027-01"), month("2027-02")) fails Refusal {
+    problem: :too_much_to_post,
+    ..,
+  }
 }

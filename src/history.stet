@@ -135,9 +135,24 @@ pub fn History.replay(self, until: Period) -> Position {
     result.depreciation <= result.terms.depreciable() == @depreciable()
   }
 
+  position = @replay_steps(@steps.size, until)
+  position.terms.validate()
+  position
+}
+
+// The depreciation that's due for the periods before `until`. What a credit for the future takes
+// back counts for the period that it's booked in, so the later ones are left out.
+pub fn History.due_before(self, until: Period) -> Money {
+  @replay_steps(@steps.count(step => step.from < until), until).depreciation
+}
+
+// Replays the first `count` steps. A credit that's an error counts wherever it comes.
+fn History.replay_steps(self, count: Size, until: Period) -> Position {
+  require count <= @steps.size
+
   stop = min(until, @stop() else until)
   var position = @opening_position(), now: Period = 0
-  for at, step in @steps {
+  for at, step in @steps[..count] {
     invariant position.terms.cost
       == @original.cost - @overpaid(@steps[at..]) - credited(@steps[..at])
     invariant position.terms
@@ -157,7 +172,6 @@ pub fn History.replay(self, until: Period) -> Position {
   }
 
   charge_between(edit position, now, stop)
-  position.terms.validate()
   position
 }
 

@@ -1,10 +1,13 @@
 // Decides whether something corrects history or affects only the future.
+import time
+import ./calendar { Period }
 import ./money { Amount, Money }
 import ./terms { Life }
 
 pub data Policy {
   materiality: Amount,  // An error that misstates depreciation by this much is corrected at once.
   supplier_credits: CreditRule,
+  year_starts: time.Month? = none,  // Without it, nothing goes to retained earnings.
 }
 
 // Whether a credit means that the cost was wrong all along, or only lowers what's left.
@@ -38,6 +41,20 @@ pub fn Policy.is_credit_an_error(self, age: Int) -> Bool {
   }
 }
 
+pub fn Policy.is_material(self, amount: Money) -> Bool { amount.abs() >= @materiality }
+
+// The first period of the financial year that has `period`. The calendar's first year may be short.
+pub fn Policy.year_start(self, period: Period) -> Period? {
+  month = try @year_starts
+  max(period - (period + 13 - month) % 12, 0)
+}
+
+// The start of this year, if a catch-up or a gain that's booked `now` may belong before it.
+pub fn Policy.cutoff(self, nature: Nature, amount: Money, now: Period) -> Period? {
+  if nature is :future_credit or not @is_material(amount) { return none }
+  @year_start(now)
+}
+
 // `misstatement` is the depreciation that's due so far, less what's been charged. `can_spread` says
 // whether the schedule could still end on the salvage value if that were left alone. It can't after
 // a removal, so there materiality doesn't come into it.
@@ -52,7 +69,7 @@ pub fn Policy.judge(self, nature: Nature, misstatement: Money, can_spread: Bool)
     result.treatment is :corrects_history
   }
 
-  reason_for(nature, misstatement.abs() >= @materiality, misstatement != 0 and not can_spread)
+  reason_for(nature, @is_material(misstatement), misstatement != 0 and not can_spread)
 }
 
 table reason_for(nature: Nature, is_material: Bool, must_catch_up: Bool) -> Reason {
