@@ -203,12 +203,14 @@ fn Account.apply(edit self, event: Event, policy: Policy) {
   prove @foreseen().entries_have_causes(@opened)  // This shortens the search.
 
   if event.change is :removal(removal) {
-    @write_off(cause, @position.terms.cost, @position.depreciation, removal.proceeds)
+    @write_off(
+      cause, nature, @position.terms.cost, @position.depreciation, removal.proceeds, policy,
+    )
   } else if @history.removed is not none {
     // The book value is already written off, so a change in it changes the gain.
     cost = @position.terms.cost - before.terms.cost
     depreciation = @position.depreciation - before.depreciation
-    if cost != 0 or depreciation != 0 { @write_off(cause, cost, depreciation, 0) }
+    if cost != 0 or depreciation != 0 { @write_off(cause, nature, cost, depreciation, 0, policy) }
   }
 }
 
@@ -251,10 +253,22 @@ fn Account.settle(edit self, cause: Cause, nature: Nature, due: Position, policy
   }
 }
 
-fn Account.write_off(edit self, cause: Cause, cost: Money, depreciation: Money, proceeds: Amount) {
+fn Account.write_off(
+  edit self,
+  cause: Cause,
+  nature: Nature,
+  cost: Money,
+  depreciation: Money,
+  proceeds: Amount,
+  policy: Policy,
+) {
   gain = proceeds - (cost - depreciation)
   entry = Disposal { cause, month: month_of(@now), cost, depreciation, proceeds, gain }
-  @movements.push(@movement(cause, :disposal(entry)))
+  is_for_earlier_years = policy.cutoff(nature, gain, @now) is some(year_start)
+    and @history.removed is some(removed)
+    and removed < year_start
+
+  @movements.push(@movement(cause, :disposal(entry, is_for_earlier_years)))
   @disposals.push(entry)
 }
 

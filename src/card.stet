@@ -25,10 +25,10 @@ pub fn Card.enter(edit self, movement: Movement) {
     :cost(amount) => @add_entry(movement, :cost, [(:cost, amount), (:clearing, -amount)])
     :charge(amount) => @depreciate(movement, :charge, amount, 0)
     :catch_up(amount, earlier) => @depreciate(movement, :catch_up, amount, @retained_part(earlier))
-    :disposal(disposal) => @add_entry(movement, :disposal, [
+    :disposal(disposal, is_for_earlier_years) => @add_entry(movement, :disposal, [
       (:accumulated_depreciation, disposal.depreciation),
       (:clearing, disposal.proceeds),
-      (:gain_or_loss, -disposal.gain),
+      (if is_for_earlier_years { :retained_earnings } else { :gain_or_loss }, -disposal.gain),
       (:cost, -disposal.cost),
     ])
   }

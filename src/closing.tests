@@ -284,3 +284,42 @@ test "an earlier part that's too large to post is refused" {
     ..,
   }
 }
+
+// Gains and losses of earlier years
+
+fn sold_in(when: Str, proceeds: Amount) -> Book {
+  posted = [posting("2026-12", 6000), posting("2027-02", 1000)]
+  and_then(case(12_000, "2026-01", 24, posted, "2027-02"), when, sale(proceeds))
+}
+
+test "last year's loss goes to retained earnings, but a credit for the future doesn't" {
+  expect entries(and_then(sold_in("2026-10", 5000), "2027-04", credit(300)), "2027-04") == [
+    "2027-03 roof catch_up for E1: "
+      + "accumulated_depreciation 2500, retained_earnings -1500, expense -1000",
+    "2027-03 roof disposal for E1: "
+      + "accumulated_depreciation 4500, clearing 5000, retained_earnings 2500, cost -12000",
+    "2027-04 roof cost for E2: clearing 300, cost -300",
+    "2027-04 roof disposal for E2: cost 300, gain_or_loss -300",
+  ]
+}
+
+fn is_retained(book: Book, through: Str) -> Bool {
+  last = close(book, month(through)).journal.entries.last_where(entry => entry.kind is :disposal)
+    else panic("there should be a disposal")
+  last.lines.any(line => line.account is :retained_earnings)
+}
+
+test "a gain or a loss is an earlier year's if it's material and the removal is that early" {
+  expect is_retained(sold_in("2026-10", each(7400, 7600)), "2027-03")
+  expect not is_retained(sold_in("2026-10", each(7400.01, 7599.99)), "2027-03")
+  expect is_retained(sold_in("2026-12", 0), "2027-03")
+  expect not is_retained(sold_in("2027-01", 0), "2027-03")
+  expect not is_retained(with_year(sold_in("2026-10", 0), each(10, none)), "2027-03")
+}
+
+test "an adjustment is weighed by itself, in the year of its own month" {
+  sold = sold_in("2027-01", 0)  // Half of the life is left, so the loss changes by half as much.
+  expect not is_retained(and_then(sold, "2027-12", true_cost(12_200)), "2028-01")
+  expect is_retained(and_then(sold, "2028-01", true_cost(12_200)), "2028-01")
+  expect not is_retained(and_then(sold, "2028-01", true_cost(12_198)), "2028-01")
+}

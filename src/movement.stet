@@ -10,7 +10,7 @@ pub data Movement { month: YearMonth, event: Text?, effect: Effect }
 pub type Effect =
   | cost(Money)  // A negative amount lowers the cost.
   | catch_up(amount: Money, earlier: EarlierYears?)
-  | disposal(Disposal)
+  | disposal(entry: Disposal, is_for_earlier_years: Bool)
   | charge(Amount)
 
 // What was due before this year, as known at a catch-up that needs an earlier part.
