@@ -44,6 +44,13 @@ pub data Component {
   posted: List<Posting> = [],
 }
 
+// Whether some of the postings may be for the years before `year_start`, though none says so.
+pub fn Component.may_hide_a_total(self, year_start: Period) -> Bool {
+  period_of(@terms.start) < year_start
+    and not @posted.is_empty()
+    and not @posted.any(posting => posting.counts_before(year_start))
+}
+
 // Depreciation that's in the ledger. A month may have several postings, and one posting may bring
 // forward the total of many months.
 pub data Posting {

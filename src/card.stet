@@ -1,6 +1,7 @@
 // One component's entries and postings, kept up together as its months are closed.
 import time { YearMonth }
 import ./book { Component, Posting }
+import ./calendar { period_of }
 import ./journal { Entry, Kind, LedgerAccount }
 import ./money { Money, SignedAmount, max_amount }
 import ./movement { EarlierYears, Movement }
@@ -54,6 +55,7 @@ fn Card.depreciate(
 // A catch-up's earlier part, or 0 if it needs none or that's immaterial.
 fn Card.retained_part(self, earlier: EarlierYears?) -> SignedAmount {
   EarlierYears { year_start, due } = earlier else return 0
+  if @component.may_hide_a_total(year_start) { fail Problem.hidden_total }
 
   // Only the total of all the postings is known to fit in 64 bits.
   var cents = i128(due.units)
@@ -73,6 +75,14 @@ fn Card.post(edit self, month: YearMonth, change: Money, earlier_years: Bool = f
   amount = SignedAmount.of(change) else fail Problem.too_much_to_post
   @posted = SignedAmount.of(@posted + amount) else fail Problem.too_much_to_post
   @component.posted.push(Posting { month, amount, earlier_years })
+
+  // Having no postings showed that nothing was charged in earlier years. A first one would hide
+  // that from a later catch-up, so it's said outright.
+  if @component.posted.size == 1
+      and @policy.year_start(period_of(month)) is some(year_start)
+      and @component.may_hide_a_total(year_start) {
+    @component.posted.insert(0, Posting { month, amount: 0, earlier_years: true })
+  }
 }
 
 fn Card.add_entry(edit self, movement: Movement, kind: Kind, amounts: [(LedgerAccount, Money)]) {

@@ -1,7 +1,7 @@
 import json
 import time
 import ./book { Change, Correction, Credit, Estimate, Removal }
-import ./helpers { and_then, depot, month, one_year, postings }
+import ./helpers { and_then, depot, is_accepted, month, one_year, postings }
 import ./money { Amount, SignedAmount, max_amount }
 import ./policy { Policy }
 import ./terms { Life, Terms }
@@ -314,7 +314,11 @@ test "a gain or a loss is an earlier year's if it's material and the removal is 
   expect not is_retained(sold_in("2026-10", each(7400.01, 7599.99)), "2027-03")
   expect is_retained(sold_in("2026-12", 0), "2027-03")
   expect not is_retained(sold_in("2027-01", 0), "2027-03")
-  expect not is_retained(with_year(sold_in("2026-10", 0), each(10, none)), "2027-03")
+
+  // A year that starts in October needs the postings split there.
+  var split = sold_in("2026-10", 0)
+  split.assets[0].components[0].posted = [posting("2026-09", 4500), posting("2027-02", 2500)]
+  expect not is_retained(with_year(split, each(10, none)), "2027-03")
 }
 
 test "an adjustment is weighed by itself, in the year of its own month" {
@@ -322,4 +326,59 @@ test "an adjustment is weighed by itself, in the year of its own month" {
   expect not is_retained(and_then(sold, "2027-12", true_cost(12_200)), "2028-01")
   expect is_retained(and_then(sold, "2028-01", true_cost(12_200)), "2028-01")
   expect not is_retained(and_then(sold, "2028-01", true_cost(12_198)), "2028-01")
+}
+
+// Postings that may hide a total
+
+test "a close that needs an earlier part is refused if the postings don't show it" {
+  book = life_too_long([posting("2027-06", 10_500)])
+  expect close(book, month("2027-07")) fails Refusal {
+    subject: :component("depot", "roof"),
+    problem: :hidden_total,
+  }
+
+  expect is_accepted(book)
+  expect entries(each(with_materiality(book, 2000), with_year(book, none)), "2027-07")
+    == ["2027-07 roof catch_up for E1: expense 1500, accumulated_depreciation -1500"]
+}
+
+test "a posting of 0 for earlier years settles it" {
+  zero = each(posting("2026-12", 0), Posting { ..posting("2027-06", 0), earlier_years: true })
+  expect entries(life_too_long([posting("2027-06", 10_500), zero]), "2027-07") == [
+    "2027-07 roof catch_up for E1: "
+      + "retained_earnings 12000, expense -10500, accumulated_depreciation -1500",
+  ]
+}
+
+test "a total is no obstacle to a forecast, a credit for the future or a later year" {
+  total = case(12_000, "2024-01", 48, [posting("2027-06", 10_500)], "2027-06")
+  expect entries(and_then(total, "2027-08", true_cost(24_000)), "2027-07").size == 1
+  expect entries(and_then(total, "2027-07", credit(2000)), "2027-07")[1]
+    == "2027-07 roof catch_up for E1: accumulated_depreciation 500, expense -500"
+  expect entries(and_then(total, "2028-01", true_cost(24_000)), "2028-01")[7]
+    == "2028-01 roof catch_up for E1: retained_earnings 12000, accumulated_depreciation -12000"
+}
+
+test "it's the start as first recorded that says whether a total may be hidden" {
+  book = case(1200, "2027-01", 12, [posting("2027-02", 200)], "2027-02")
+  true_start = Change.correction(Correction { start: month("2026-11") })
+  expect entries(and_then(book, "2027-03", true_start), "2027-03")[0]
+    == "2027-03 roof catch_up for E1: retained_earnings 200, accumulated_depreciation -200"
+}
+
+test "a component with no postings isn't refused, even after a close has given it some" {
+  book = and_then(case(1200, "2026-12", 25, [], "2026-12"), "2027-03", true_cost(12_000))
+  expect entries(book, "2027-03") == [
+    "2027-01 roof charge: expense 50, accumulated_depreciation -50",
+    "2027-02 roof charge: expense 50, accumulated_depreciation -50",
+    "2027-03 roof cost for E1: cost 10800, clearing -10800",
+    "2027-03 roof catch_up for E1: "
+      + "retained_earnings 480, expense 860, accumulated_depreciation -1340",
+    "2027-03 roof charge: expense 480, accumulated_depreciation -480",
+  ]
+
+  january = closed(book, "2027-01")
+  expect entries(book, "2027-01") + entries(january, "2027-03") == entries(book, "2027-03")
+  expect january.assets[0].components[0].posted
+    == [Posting { ..posting("2027-01", 0), earlier_years: true }, posting("2027-01", 50)]
 }

@@ -18,6 +18,7 @@ pub table Problem      | message: Str {
   booked_too_early     | "it's marked as booked before it happened"
   posted_too_much      | "the posted charges add up to more than the largest amount"
   already_closed       | "that month is closed already"
+  hidden_total         | "its postings need splitting at the year's start, even if 0 came before"
   too_much_to_post     | "its postings in the next book would pass the largest amount"
 }
 
