@@ -1,8 +1,11 @@
 // The ledger entries that close some months.
+import json { Json }
 import time { YearMonth }
 import ./money { Money }
 
 pub data Journal { from: YearMonth, through: YearMonth, entries: List<Entry> }
+
+pub Journal is Json
 
 pub data Entry {
   month: YearMonth,

@@ -1,6 +1,9 @@
 // These tests run the real main on a simulated machine.
 import tasks
 import server/scenarios { CommandResult, run_command, start_command }
+import ./book { Asset }
+import ./helpers { month }
+import ./journal { Journal }
 import ./revision { Revision }
 
 const van = """
@@ -83,6 +86,59 @@ test "a mistake in a book is named, and nothing is printed" with scenarios {
     expect run_command("-", input: van.replace("300", "-300"))
       == refused(`"assets[0].components[0].terms.cost": must be 0 to 1000000000000000`)
   })
+}
+
+const depot_journal: Str = embed "../examples/depot-journal.txt"
+
+test "the example's journal, with each account's total for each month" with scenarios {
+  with_tool(() => {
+    expect run_command("- --close 2027-04", input: depot) == CommandResult { stdout: depot_journal }
+  })
+}
+
+test "a close can print its journal as JSON, or a next book that can be read again" with scenarios {
+  book = depot.replace(`"materiality"`, `"year_starts": 1, "materiality"`)
+  closed = closing.close(json.decode<Book>(book), month("2027-04"))
+  with_tool(() => {
+    journal = run_command("- --close 2027-04 --format json", input: book).stdout
+    expect json.decode_strict<Journal>(journal) == closed.journal
+
+    january = run_command("- --close 2027-01 --format book", input: book).stdout
+    april = run_command("- --close 2027-04 --format book", input: january).stdout
+    expect json.decode_strict<Book>(april) == closed.next_book
+  })
+}
+
+test "a close that's refused prints no journal and no book" with scenarios {
+  format = each("yearly", "json", "book")
+  no_such_month = depot.replace(`"materiality"`, "\"year_starts\": {each(0, 13)}, \"materiality\"")
+  with_tool(() => {
+    expect run_command("- --close 2026-12 --format {format}", input: depot)
+      == refused("the book: that month is closed already")
+    expect run_command("- --close 2027-01 --format {format}", input: no_such_month)
+      == refused(`"policy.year_starts": must be 1 to 12`)
+  })
+}
+
+test "a wrong month to close, or a next book without one, exits with 2" with scenarios {
+  with_tool(() => {
+    expect run_command("van.json --close 2027-13") == CommandResult {
+      exit_code: 2,
+      stderr: "depreciation: --close must be a year and month, such as 2026-01 (see --help)\n",
+    }
+
+    expect run_command("van.json --format book") == CommandResult {
+      exit_code: 2,
+      stderr: "depreciation: --format book needs --close (see --help)\n",
+    }
+  })
+}
+
+test "a month's totals can be more than any one amount" {
+  var book = json.decode<Book>(van.replace("300", "1000000000000000").replace("100.00", "0"))
+  book.closed_through = month("2026-12")
+  book.assets = List.filled_by(100, at => Asset { ..book.assets[0], id: "{at}" })
+  expect close(book, month("2027-01"), :yearly).contains(" 100,000,000,000,000,000.00\n")
 }
 
 test "a file that can't be read exits with 2" with scenarios {

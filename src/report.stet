@@ -1,6 +1,7 @@
-// Lays out a revision for a person to read.
+// Lays out a revision or a journal for a person to read.
 import printf
 import unicode
+import ./journal { Entry, Journal, LedgerAccount, Line }
 import ./money { Money }
 import ./revision { CatchUp, Decision, Disposal, Revision, Reworked, Row, Cause }
 
@@ -81,6 +82,52 @@ fn schedule(rows: [Row], detail: Detail) -> Text {
   }
 
   section(["Schedule", "Charges", "Book value"], 1, lines)
+}
+
+pub fn journal_text(journal: Journal) -> Text {
+  var report = "The journal is for {journal.from} to {journal.through}.\n"
+  for group in journal.entries.chunks_by(entry => entry.month) {
+    report.add("\n{group[0].month}\n")
+    report.add(entries(group))
+    report.add(totals(group.flat_map(entry => entry.lines)))
+  }
+
+  report
+}
+
+fn entries(all: [Entry]) -> Text {
+  var rows = List<List<Text>>()
+  for entry in all {
+    for at, line in entry.lines {
+      about: List<Text> = if at == 0 {
+        ["{entry.asset}/{entry.component}", entry.kind.name.replace("_", "-"), entry.event else ""]
+      } else {
+        ["", "", ""]
+      }
+
+      rows.push(about + account_row(line.account, line.amount().units))
+    }
+  }
+
+  section(["Component", "Entry", "For", "Account", "Debit", "Credit"], 4, rows)
+}
+
+// Each account's debits less its credits. Over many components, that can need more than 64 bits.
+fn totals(lines: [Line]) -> Text {
+  var rows = List<List<Text>>()
+  for account in LedgerAccount.all {
+    own = lines.filter(line => line.account == account)
+    if own.is_empty() { continue }
+    rows.push(account_row(account, own.sum(line => i128(line.amount().units))))
+  }
+
+  section(["Total", "Debit", "Credit"], 1, rows)
+}
+
+fn account_row(account: LedgerAccount, cents: i128) -> List<Text> {
+  name = account.name.replace("_", " ")
+  amount = "{cents.abs() / 100}.{Int(cents.abs() % 100).zero_pad(2)}".with_commas()
+  if cents < 0 { [name, "", amount] } else { [name, amount] }
 }
 
 // The first `word_columns` are aligned left, and the figures after them right.

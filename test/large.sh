@@ -7,6 +7,13 @@ total_cents() {
   awk '/"(charge|amount)":/ { gsub(/[.,]/, "", $2); total += $2 } END { printf "%.0f\n", total }'
 }
 
+# Prints what a JSON journal credits to accumulated depreciation, less what it debits, in cents.
+accumulated_cents() {
+  awk '/"account":/ { is_wanted = /accumulated/ }
+    is_wanted && /"(debit|credit)":/ { gsub(/[.,]/, "", $2); total += /credit/ ? $2 : -$2 }
+    END { printf "%.0f\n", total }'
+}
+
 expect_equal() {
   [ "$1" = "$2" ] || { echo "expected $2, but got $1"; exit 1; }
 }
@@ -39,6 +46,14 @@ expect_equal "$(total_cents < wide.out)" $((10000 * (900001 - 50000 - 30000 - 12
 "$PROGRAM" wide.json > wide.txt
 expect_equal "$(grep -c 'corrects history  the error is material' wide.txt)" 20000
 
+# Closing it, and then revising the next book, comes to the same.
+sed 's/"materiality"/"year_starts": 1, &/' wide.json > years.json
+closed=$("$PROGRAM" years.json --close 2027-12 --format json | accumulated_cents)
+"$PROGRAM" years.json --close 2027-12 --format book > next.json
+left=$("$PROGRAM" next.json --format json | total_cents)
+expect_equal $((closed + left)) "$(total_cents < wide.out)"
+expect_equal "$("$PROGRAM" years.json --close 2027-12 | grep -c 'catch-up .* retained earnings')" 10000
+
 # One component whose life is the whole calendar, with a credit every 100 years.
 awk -v policy="$policy" 'BEGIN {
   printf "{\"closed_through\": \"0000-01\", %s, \"assets\": [{\"id\": \"a\", \"components\": [", policy
@@ -52,3 +67,5 @@ awk -v policy="$policy" 'BEGIN {
 }' > long.json
 "$PROGRAM" long.json --format json > long.out
 expect_equal "$(total_cents < long.out)" $(((1000000000 - 100) * 100))
+expect_equal "$("$PROGRAM" long.json --close 9999-12 --format json | accumulated_cents)" \
+  "$(total_cents < long.out)"

@@ -28,6 +28,12 @@ END
 expect_exit 0 "$PROGRAM" van.json --format json
 expect_text out '"charge": 33.34'
 
+expect_exit 0 "$PROGRAM" van.json --close 2026-01 --format book
+mv out next.json
+expect_exit 0 "$PROGRAM" next.json --close 2026-02 --format json
+expect_text out '"debit": 33.34'
+expect_exit 1 "$PROGRAM" next.json --close 2026-01
+
 echo '{' > broken.json
 expect_exit 1 "$PROGRAM" broken.json
 
