@@ -1,11 +1,17 @@
 // Generated books of several assets, components and replacements. Each component has a story of its
 // own, and has to come out just as it does in a book by itself, which is what the model checks.
+import json
+import time { YearMonth }
 import ./book { Asset, Book, Change, Component, Event }
 import ./calendar { period_of }
+import ./closing { Closing }
 import ./depreciation
 import ./helpers { is_accepted, roof }
+import ./journal { Entry, LedgerAccount }
+import ./money { Money }
+import ./refusal { Refusal }
 import ./revision { Reworked }
-import ./stories { Cents, Dated, Figures, Story }
+import ./stories { Cents, Dated, Figures, Layout, Months, Story }
 
 type Site = depot | shop | yard
 
@@ -93,4 +99,109 @@ test "every component and replacement comes out as it would in a book by itself"
   parts = parts_of([(Origin.listed(:shop), first), second, third] + others.first_items(4))
   expect by_name(depreciation.revise(joined(parts)).components)
     == by_name(parts.map(part => roof(part.alone)))
+}
+
+// Closing
+
+data Estate {
+  first: (Story, Layout),
+  others: List<(Origin, Story, Layout)>,
+  year_starts: time.Month,
+}
+
+fn Estate.book(self) -> Book {
+  tales = [(Origin.listed(:shop), @first.0, @first.1)] + @others.first_items(3)
+  var parts = parts_of(tales.map(((origin, story, _)) => (origin, story)))
+  for at, (_, _, layout) in tales {
+    edit component = parts[at].alone.assets[0].components[0]
+    component.posted = layout.postings(component.posted[0])
+  }
+
+  var book = joined(parts)
+  book.policy.year_starts = @year_starts
+  book
+}
+
+fn months_on(book: Book, count: Int) -> YearMonth {
+  book.closed_through.plus_months(count) else panic("stories end long before the calendar")
+}
+
+// Closes a book unless its postings may hide a total. The model checks when that is.
+fn try_close(book: Book, through: YearMonth) -> Closing? {
+  closing.close(book, through) catch Refusal { problem: :hidden_total, .. } { none }
+}
+
+test "closing in steps gives the same journal and the same book as closing at once" (
+  estate: Estate,
+  step: Months,
+  more_steps: List<Months>,
+) {
+  book = estate.book()
+  steps = each<List<Months>>([step] + more_steps.first_items(3), List.filled(step, 1))
+  at_once = try_close(book, months_on(book, steps.sum()))
+
+  var next = book, entries = List<Entry>()
+  for months in steps {
+    closed = try_close(next, months_on(next, months)) else {
+      expect at_once is none
+      return
+    }
+
+    entries += closed.journal.entries
+    next = json.decode_strict<Book>(json.encode(closed.next_book))
+  }
+
+  expect at_once?.journal.entries == entries
+  expect at_once?.next_book == next
+}
+
+fn debits(entries: [Entry], account: LedgerAccount) -> Money {
+  entries
+    .flat_map(entry => entry.lines)
+    .filter(line => line.account == account)
+    .sum(line => line.amount())
+}
+
+test "a journal balances, and books what the revision says in the revision's order" (
+  estate: Estate,
+) {
+  book = estate.book()
+  closed = try_close(book, months_on(book, 120)) else return  // Every story is over by then.
+  entries = closed.journal.entries
+  for entry in entries {
+    expect entry.lines.size >= 2 and entry.lines.sum(line => line.amount()) == 0
+  }
+
+  components = depreciation.revise(book).components
+  places = entries.map(
+    entry => (
+      entry.month,
+      components.find_where(
+        reworked => reworked.asset == entry.asset and reworked.component == entry.component
+      ) else panic("each entry is for a component"),
+    )
+  )
+  expect places.is_sorted()
+
+  for at, reworked in components {
+    own = entries.filter(
+      entry => entry.asset == reworked.asset and entry.component == reworked.component
+    )
+    for month in months_on(book, 1).through(months_on(book, 120)) {
+      expect debits(own.filter(entry => entry.month == month), :accumulated_depreciation)
+        == reworked.disposals.filter(entry => entry.month == month).sum(entry => entry.depreciation)
+          - reworked.catch_ups.filter(entry => entry.month == month).sum(entry => entry.amount)
+          - reworked.schedule.filter(row => row.month == month).sum(row => row.charge)
+    }
+
+    // A replacement has no cost in the ledger to begin with.
+    listed = book.assets.filter(asset => asset.id == reworked.asset)[0].components
+    opening = listed.first_where(component => component.id == reworked.component)?.terms.cost else 0
+    expect opening + debits(own, :cost)
+      == if reworked.removed is none { reworked.terms.cost } else { 0 }
+
+    after = depreciation.revise(closed.next_book).components[at]
+    expect after.posted == reworked.terms.cost - reworked.final_book_value
+    expect after.catch_ups == [] and after.disposals == [] and after.schedule == []
+  }
 }

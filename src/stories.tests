@@ -110,3 +110,20 @@ pub fn Story.book(self, timeline: [Dated]) -> Book {
     }),
   }
 }
+
+// The ways that a component's one posting can be written instead.
+pub type Layout = one_total | no_postings | split(Early, Cents) | marked(Cents)
+
+pub fn Layout.postings(self, total: Posting) -> List<Posting> {
+  part = match self {
+    :one_total => return [total]
+    :no_postings => return []
+    :split(month, cents) => Posting {
+      month: min(calendar_month(month), total.month),
+      amount: Money.units(cents),
+    }
+    :marked(cents) => Posting { ..total, amount: Money.units(cents), earlier_years: true }
+  }
+
+  [part, Posting { ..total, amount: total.amount - part.amount }]
+}
