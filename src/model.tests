@@ -1,18 +1,26 @@
 // A slow model of the rules, which shares no code with the library. It works everything out afresh
 // from the list of what has happened.
+import time
+import ./closing
 import ./depreciation
+import ./journal { Kind, LedgerAccount }
 import ./refusal { Refusal }
-import ./stories { Dated, Story, calendar_month }
+import ./stories { Dated, Layout, Months, Story, calendar_month }
 import ./terms { Method }
 
 data State { cost: Int, salvage: Int, start: Int, life: Int, method: Method, charged: Int = 0 }
 
+// Something that's booked in a month, when the first `known` events have happened.
+data Booked { month: Int, known: Int, what: What, is_for_an_event: Bool = true }
+
+type What =
+  | cost(Int)
+  | catch_up(Int)
+  | disposal(cost: Int, charged: Int, proceeds: Int)
+  | charge(Int)
+
 // Amounts by month.
-data Entries {
-  charges: List<(Int, Int)> = [],
-  catch_ups: List<(Int, Int)> = [],
-  gains: List<(Int, Int)> = [],
-}
+data Entries { charges: List<(Int, Int)>, catch_ups: List<(Int, Int)>, gains: List<(Int, Int)> }
 
 fn rounded(top: Int, bottom: Int) -> Int { (2 * top + bottom) / (2 * bottom) }
 
@@ -128,11 +136,12 @@ fn State.revise(edit self, story: Story, known: [Dated], now: Int, stop: Int?) -
   @charged - before
 }
 
-fn expected_entries(story: Story, timeline: [Dated]) -> Entries {
+fn bookings(story: Story, timeline: [Dated]) -> List<Booked> {
   open = story.closed + 1
-  var entries = Entries {}, state = State { ..first_recorded(story, []), charged: story.posted }
+  var all = List<Booked>(), state = State { ..first_recorded(story, []), charged: story.posted }
   stop = sold_in(timeline)
-  entries.catch_ups.push((open, state.revise(story, [], open, stop)))
+  missed = state.revise(story, [], open, stop)
+  all.push(Booked { month: open, known: 0, what: :catch_up(missed), is_for_an_event: false })
 
   var is_sold = false
   for month in open..60 {
@@ -141,28 +150,44 @@ fn expected_entries(story: Story, timeline: [Dated]) -> Entries {
       if dated.happening is :new_salvage(salvage) {
         due = ideal(story, timeline[..at], month, stop).charged
         if state.charged > due and state.cost - state.charged < salvage {
-          entries.catch_ups.push((month, due - state.charged))
+          what = What.catch_up(due - state.charged)
+          all.push(Booked { month, known: at, what, is_for_an_event: false })
           state.charged = due
         }
       }
 
       before = state
-      catch_up = state.revise(story, timeline[..at + 1], month, stop)
-      entries.catch_ups.push((month, catch_up))
+      known = at + 1
+      catch_up = state.revise(story, timeline[..known], month, stop)
+      all.push(Booked { month, known, what: :cost(state.cost - before.cost) })
+      all.push(Booked { month, known, what: :catch_up(catch_up) })
       if dated.happening is :sale(proceeds) {
-        entries.gains.push((month, proceeds - state.cost + state.charged))
+        all.push(Booked { month, known, what: :disposal(state.cost, state.charged, proceeds) })
         is_sold = true
       } else if is_sold and (state.cost != before.cost or catch_up != 0) {
-        entries.gains.push((month, before.cost - state.cost + catch_up))
+        all.push(Booked { month, known, what: :disposal(state.cost - before.cost, catch_up, 0) })
       }
     }
 
     charge = if is_sold { 0 } else { state.charge(month) }
     state.charged += charge
-    if charge != 0 { entries.charges.push((month, charge)) }
+    all.push(Booked { month, known: 0, what: :charge(charge), is_for_an_event: false })
   }
 
-  entries.catch_ups.retain(((_, cents)) => cents != 0)
+  all.filter(booked => booked.what is not (:cost(0) | :catch_up(0) | :charge(0)))
+}
+
+fn expected_entries(story: Story, timeline: [Dated]) -> Entries {
+  var entries = Entries { charges: [], catch_ups: [], gains: [] }
+  for Booked { month, what, .. } in bookings(story, timeline) {
+    match what {
+      :cost(_) => {}
+      :catch_up(cents) => entries.catch_ups.push((month, cents))
+      :disposal(cost, charged, proceeds) => entries.gains.push((month, proceeds - cost + charged))
+      :charge(cents) => entries.charges.push((month, cents))
+    }
+  }
+
   entries
 }
 
@@ -188,4 +213,144 @@ test "the library agrees with the model" (story: Story) {
     catch_ups: roof.catch_ups.map(entry => (first.months_until(entry.month), entry.amount.units)),
     gains: roof.disposals.map(entry => (first.months_until(entry.month), entry.gain.units)),
   }
+}
+
+// Closing
+
+// An entry's month and kind, and its debits by account. A credit is a negative debit.
+type Written = (Int, Kind, Map<LedgerAccount, Int>)
+
+// Depreciation that's been charged, and the month that it counts for.
+data Charged { counts_for: Int, cents: Int }
+
+const long_ago = -100
+
+fn year_start(month: Int, year_starts: time.Month) -> Int {
+  var first = month
+  while first.floor_mod(12) + 1 != year_starts { first -= 1 }
+  first
+}
+
+// Estimates and credits for the future don't count until they're booked.
+fn due_before(story: Story, known: [Dated], month: Int, stop: Int?) -> Int {
+  var counted = List<Dated>()
+  for at, dated in known {
+    if is_error(story, known, at) or booked_in(story, dated) < month { counted.push(dated) }
+  }
+
+  ideal(story, counted, month, stop).charged
+}
+
+// Returns none if the close is to be refused.
+fn expected_journal(
+  story: Story,
+  timeline: [Dated],
+  posted: [Charged],
+  year_starts: time.Month,
+  through: Int,
+) -> List<Written>? {
+  var written = List<Written>(), charged = copy posted
+  for booked in bookings(story, timeline).filter(each => each.month <= through) {
+    known = timeline[..booked.known]
+    this_year = year_start(booked.month, year_starts)
+    stays = booked.is_for_an_event
+      and known[known.size - 1].happening is :credit(_)
+      and not is_error(story, known, known.size - 1)
+
+    (kind, debits): (Kind, List<(LedgerAccount, Int)>) = match booked.what {
+      :cost(cents) => (:cost, [(:cost, cents), (:clearing, -cents)])
+      :charge(cents) => {
+        charged.push(Charged { counts_for: booked.month, cents })
+        (:charge, [(:expense, cents), (:accumulated_depreciation, -cents)])
+      }
+      :catch_up(cents) => {
+        var earlier = 0
+        if cents.abs() >= story.materiality and not stays {
+          if story.figures.start < this_year
+              and posted.size > 0
+              and posted.all(each => each.counts_for >= this_year) {
+            return none
+          }
+
+          earlier = due_before(story, known, this_year, sold_in(timeline))
+            - charged.filter(each => each.counts_for < this_year).sum(each => each.cents)
+          if earlier.abs() < story.materiality { earlier = 0 }
+        }
+
+        charged.push(Charged { counts_for: long_ago, cents: earlier })
+        charged.push(Charged { counts_for: booked.month, cents: cents - earlier })
+        (
+          :catch_up,
+          [
+            (:retained_earnings, earlier),
+            (:expense, cents - earlier),
+            (:accumulated_depreciation, -cents),
+          ],
+        )
+      }
+      :disposal(cost, depreciation, proceeds) => {
+        loss = cost - depreciation - proceeds
+        is_earlier = sold_in(timeline) is some(month)
+          and month < this_year
+          and loss.abs() >= story.materiality
+          and not stays
+
+        (
+          :disposal,
+          [
+            (:cost, -cost),
+            (:accumulated_depreciation, depreciation),
+            (:clearing, proceeds),
+            (if is_earlier { :retained_earnings } else { :gain_or_loss }, loss),
+          ],
+        )
+      }
+    }
+
+    lines = Map.of_pairs(debits.filter(((_, cents)) => cents != 0))
+    if lines.size > 0 { written.push((booked.month, kind, lines)) }
+  }
+
+  written
+}
+
+test "the journal agrees with the model" (
+  told: Story,
+  layout: Layout,
+  year_starts: time.Month,
+  months: Months,
+) {
+  story = Story {
+    ..told,
+    posted: if layout is :no_postings { 0 } else { told.posted },
+    materiality: told.materiality / each(1, 10),
+  }
+
+  if not makes_sense(story, []) { return }
+
+  timeline = story.accepted(story.timeline())
+  var book = story.book(timeline)
+  book.policy.year_starts = year_starts
+  postings = layout.postings(book.assets[0].components[0].posted[0])
+  book.assets[0].components[0].posted = postings
+
+  first = calendar_month(0)
+  posted = postings.map(posting => Charged {
+    counts_for: if posting.earlier_years { long_ago } else { first.months_until(posting.month) },
+    cents: posting.amount.units,
+  })
+
+  through = each(story.closed + months, 59)
+  expected = expected_journal(story, timeline, posted, year_starts, through) else {
+    expect closing.close(book, calendar_month(through)) fails Refusal { problem: :hidden_total, .. }
+    return
+  }
+
+  expect expected == closing.close(book, calendar_month(through)).journal.entries.map(
+    entry => (
+      first.months_until(entry.month),
+      entry.kind,
+      Map.of(entry.lines, line => (line.account, line.amount().units)),
+    )
+  )
 }
