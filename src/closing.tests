@@ -4,6 +4,7 @@ import ./book { Change, Correction, Credit, Estimate, Removal }
 import ./helpers { and_then, depot, is_accepted, month, one_year, postings }
 import ./money { Amount, SignedAmount, max_amount }
 import ./policy { Policy }
+import ./stories { Months }
 import ./terms { Life, Terms }
 
 // An entry on one line, with its credits as negative amounts.
@@ -283,6 +284,11 @@ test "an earlier part that's too large to post is refused" {
     problem: :too_much_to_post,
     ..,
   }
+
+  // Here each part would fit, but not the running total between them.
+  misdated = [posting("2026-12", 0), posting("2027-01", max_amount)]
+  book = case(max_amount, "2026-01", 20, misdated, "2027-01")
+  expect close(book, month("2027-02")) fails Refusal { problem: :too_much_to_post, .. }
 }
 
 // Gains and losses of earlier years
@@ -381,4 +387,34 @@ test "a component with no postings isn't refused, even after a close has given i
   expect entries(book, "2027-01") + entries(january, "2027-03") == entries(book, "2027-03")
   expect january.assets[0].components[0].posted
     == [Posting { ..posting("2027-01", 0), earlier_years: true }, posting("2027-01", 50)]
+}
+
+// Extreme figures
+
+test "figures from the whole of their ranges close to a usable book or are refused" (
+  terms: Terms,
+  policy: Policy,
+  age: Months,
+  amounts: List<(SignedAmount, Bool)>,
+  changes: List<(Months, Change)>,
+) {
+  through = terms.start.plus_months(61) else return
+  start = period_of(terms.start)
+  closed_through = month_of(start + age)
+  posted = amounts.first_items(3)
+    .map(((amount, earlier_years)) => Posting { month: closed_through, amount, earlier_years })
+
+  var book = Book { ..depot(terms, posted), closed_through, policy }
+  for (months, change) in changes.first_items(4) {
+    longer = and_then(book, "{month_of(start + 2 * months)}", change)
+    if is_accepted(longer) { book = longer }
+  }
+
+  closing = close(book, through) catch refusal {
+    expect not is_accepted(book) or refusal.problem is :hidden_total | :too_much_to_post
+    return
+  }
+
+  expect is_accepted(book)
+  expect is_accepted(closing.next_book) or through == month("9999-12")
 }
