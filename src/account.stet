@@ -37,6 +37,7 @@ pub type Account {
   claim @ledger().catch_ups_add_up()
   claim promises.catch_ups_are_decided(@catch_ups, @decisions)
   claim every entry in @disposals { @opened <= period_of(entry.month) }
+  claim every movement in @movements { movement.is_sound(@opened) }
   claim if @history.removed is some(removed) {
     every row in @schedule { period_of(row.month) < removed }
   }

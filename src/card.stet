@@ -15,6 +15,7 @@ pub type Card {
   posted: Money,                      // The total of its postings.
   pub readonly entries: List<Entry> = [],
 }
+  claim every entry in @entries { entry.balances() }
 
 pub fn Card.new(policy: Policy, asset: Str, take component: Component, posted: Money) -> Card {
   Card { policy, asset, component, posted }
@@ -22,6 +23,8 @@ pub fn Card.new(policy: Policy, asset: Str, take component: Component, posted: M
 
 // Movements have to come in the order that they're booked.
 pub fn Card.enter(edit self, movement: Movement) {
+  proved require movement.adds_up()
+
   match movement.effect {
     :cost(amount) => @add_entry(movement, :cost, [(:cost, amount), (:clearing, -amount)])
     :charge(amount) => @depreciate(movement, :charge, amount, 0)
@@ -86,6 +89,8 @@ fn Card.post(edit self, month: YearMonth, change: Money, earlier_years: Bool = f
 }
 
 fn Card.add_entry(edit self, movement: Movement, kind: Kind, amounts: [(LedgerAccount, Money)]) {
+  proved require amounts.sum(each => each.1) == 0
+
   lines = journal.lines(amounts)
   if lines.is_empty() { return }
 

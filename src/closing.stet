@@ -6,8 +6,9 @@ import ./card { Card }
 import ./depreciation { Worked }
 import ./journal { Entry, Journal }
 import ./movement { Movement }
+import ./policy { Policy }
 import ./refusal { Refusal }
-import ./register
+import ./register { Record }
 
 pub data Closing { journal: Journal, next_book: Book }
 
@@ -17,6 +18,13 @@ type Name = (Text, Text)
 // Closes the months from the open one to `through`. Fails with a Refusal if that's closed already,
 // or if the book can't be revised.
 pub fn close(book: Book, through: YearMonth) -> Closing {
+  claim if period_of(through) < book.open_period() { fails }
+  claim if succeeds {
+    every entry in result.journal.entries {
+      entry.balances() and entry.is_dated(book.open_period(), through)
+    }
+  }
+
   open = depreciation.first_open_period(book)
   records = register.records(book, open)
   all_worked = records.map(record => depreciation.rework(record, book.policy, open))
@@ -25,13 +33,18 @@ pub fn close(book: Book, through: YearMonth) -> Closing {
   arrivals = arrivals_in(book, open)
   var entries = List<Entry>(), postings = Map<Name, List<Posting>>()
   for at, record in records {
+    invariant every entry in entries { entry.balances() and entry.is_dated(open, through) }
+
     name = (record.asset, record.component.id)
-    movements = movements_through(all_worked[at], copy arrivals.get(name), through)
-    var card = Card.new(book.policy, record.asset, record.component, all_worked[at].reworked.posted)
-    for movement in movements {
-      card.enter(movement) catch problem {
-        fail Refusal { subject: :component(record.asset, record.component.id), problem }
-      }
+    card = fill_card(
+      record,
+      all_worked[at],
+      copy arrivals.get(name),
+      book.policy,
+      proof_only(open),
+      through,
+    ) catch problem {
+      fail Refusal { subject: :component(record.asset, record.component.id), problem }
     }
 
     entries.extend(card.entries)
@@ -43,6 +56,26 @@ pub fn close(book: Book, through: YearMonth) -> Closing {
     journal: Journal { from: month_of(open), through, entries },
     next_book: next_book(book, postings, open, through),
   }
+}
+
+fn fill_card(
+  record: Record,
+  worked: Worked,
+  take arrival: Movement?,
+  policy: Policy,
+  open: ProofOnly<Int>,
+  through: YearMonth,
+) -> Card {
+  proved require worked.is_sound(open)
+  proved require if arrival is some(cost) { cost.is_sound(open) }
+
+  claim if succeeds {
+    every entry in result.entries { entry.is_dated(open, through) }
+  }
+
+  var card = Card.new(policy, record.asset, record.component, worked.reworked.posted)
+  for movement in movements_through(worked, arrival, through) { card.enter(movement) }
+  card
 }
 
 fn next_book(
@@ -75,6 +108,8 @@ fn repost(edit component: Component, asset: Str, postings: Map<Name, List<Postin
 
 // The cost of each replacement whose removal is still to be booked.
 fn arrivals_in(book: Book, open: Period) -> Map<Name, Movement> {
+  claim every _, cost in result { cost.is_sound(open) }
+
   var arrivals = Map<Name, Movement>()
   for event in book.events {
     if event.booked_in is none
@@ -97,6 +132,14 @@ fn movements_through(
   take arrival: Movement?,
   through: YearMonth,
 ) -> List<Movement> {
+  claim every movement in result {
+    period_of(movement.month) <= period_of(through)
+      and (movement == arrival
+        or worked.movements.has(movement)
+        or (movement.effect is :charge(_)
+          and worked.reworked.schedule.any(row => row.month == movement.month)))
+  }
+
   var movements = List<Movement>()
   if arrival is some(cost) { movements.push(cost) }
   movements.extend(worked.movements)

@@ -79,6 +79,10 @@ pub fn first_open_period(book: Book) -> Period {
 // A component's revision, and the movements that it booked on the way, apart from its charges.
 pub data Worked { reworked: Reworked, movements: List<Movement> }
 
+pub spec fn Worked.is_sound(self, open: Int) -> Bool {
+  @reworked.starts_in(open) and @movements.all(movement => movement.is_sound(open))
+}
+
 // Each component is reworked alone, so nothing that happens to one can affect another.
 pub fn rework(record: Record, policy: Policy, open: Period) -> Worked {
   proved require record.is_split()
@@ -94,6 +98,8 @@ pub fn rework(record: Record, policy: Policy, open: Period) -> Worked {
     result.reworked.asset == record.asset
       and promises.are_kept(result.reworked, record.component, record.events(), open)
   }
+
+  claim if succeeds { result.is_sound(open) }
 
   var account = open_account(record, policy, open) catch Problem(problem) {
     fail Refusal { subject: :component(record.asset, record.component.id), problem }

@@ -1,6 +1,7 @@
 // The ledger entries that close some months.
 import json { Json }
 import time { YearMonth }
+import ./calendar { period_of }
 import ./money { Money }
 
 pub data Journal { from: YearMonth, through: YearMonth, entries: List<Entry> }
@@ -14,6 +15,17 @@ pub data Entry {
   kind: Kind,
   event: Text?,  // A charge has none, and nor has a catch-up of the posted charges.
   lines: List<Line>,
+}
+
+// It isn't empty, and its debits equal its credits.
+pub spec fn Entry.balances(self) -> Bool {
+  not @lines.is_empty()
+    and @lines.sum(line => Money(line.debit else 0))
+      == @lines.sum(line => Money(line.credit else 0))
+}
+
+pub spec fn Entry.is_dated(self, open: Int, through: YearMonth) -> Bool {
+  open <= period_of(@month) <= period_of(through)
 }
 
 pub type Kind = cost | catch_up | disposal | charge
@@ -36,6 +48,9 @@ pub fn Line.amount(self) -> Money { Money(@debit else 0) - Money(@credit else 0)
 
 // Positive amounts are debits, and come first. Negative ones are credits, and zeros are left out.
 pub fn lines(amounts: [(LedgerAccount, Money)]) -> List<Line> {
+  claim result.sum(line => Money(line.debit else 0)) - result.sum(line => Money(line.credit else 0))
+    == amounts.sum(each => each.1)
+
   var debits = List<Line>(), credits = List<Line>()
   for (account, amount) in amounts {
     if amount > 0 { debits.push(Line { account, debit: amount }) }
