@@ -38,6 +38,12 @@ pub type Account {
   claim promises.catch_ups_are_decided(@catch_ups, @decisions)
   claim every entry in @disposals { @opened <= period_of(entry.month) }
   claim every movement in @movements { movement.is_sound(@opened) }
+  claim every period in @opened..@now {
+    @ledger().is_told_by(@movements, period, @ledger().terms_in(period).cost)
+  }
+  claim every period in @now..period_count {
+    @ledger().is_told_by(@movements, period, @position.terms.cost)
+  }
   claim if @history.removed is some(removed) {
     every row in @schedule { period_of(row.month) < removed }
   }
@@ -330,6 +336,8 @@ pub fn Account.finish(take self, asset: Str, component: Str) -> Reworked {
   claim result.adds_up() and result.is_finished() and result.stops_at_removal()
   claim result.starts_in(old @opened)
   claim result.posted == old @posted
+  claim promises.ledger_of(result, (old self).ledger().first, (old self).ledger().events)
+    .is_always_told_by(old @movements, old @opened)
   claim promises.follows_events(
     result,
     (old self).ledger().first,

@@ -4,7 +4,7 @@ import ./book { Component, Posting }
 import ./calendar { period_of }
 import ./journal { Entry, Kind, LedgerAccount }
 import ./money { Money, SignedAmount, max_amount }
-import ./movement { EarlierYears, Movement }
+import ./movement { EarlierYears, Figure, Movement }
 import ./policy { Policy }
 import ./refusal { Problem }
 
@@ -21,9 +21,23 @@ pub fn Card.new(policy: Policy, asset: Str, take component: Component, posted: M
   Card { policy, asset, component, posted }
 }
 
+pub spec fn Card.figure(self, figure: Figure) -> Money {
+  match figure {
+    :cost => journal.debited(@entries, :cost)
+    :depreciation => -journal.debited(@entries, :accumulated_depreciation)
+    :posted => @component.posted.sum(posting => Money(posting.amount))
+  }
+}
+
 // Movements have to come in the order that they're booked.
 pub fn Card.enter(edit self, movement: Movement) {
   proved require movement.adds_up()
+
+  claim if succeeds {
+    every figure: Figure {
+      @figure(figure) == (old self).figure(figure) + movement.change_in(figure)
+    }
+  }
 
   match movement.effect {
     :cost(amount) => @add_entry(movement, :cost, [(:cost, amount), (:clearing, -amount)])

@@ -5,7 +5,8 @@ import ./calendar { Period, month_of, period_of }
 import ./card { Card }
 import ./depreciation { Worked }
 import ./journal { Entry, Journal }
-import ./movement { Movement }
+import ./money { Money }
+import ./movement { Figure, Movement, moved }
 import ./policy { Policy }
 import ./refusal { Refusal }
 import ./register { Record }
@@ -66,16 +67,50 @@ fn fill_card(
   open: ProofOnly<Int>,
   through: YearMonth,
 ) -> Card {
-  proved require worked.is_sound(open)
-  proved require if arrival is some(cost) { cost.is_sound(open) }
+  spec last = period_of(through)
+  spec ledger = worked.ledger(record)
+  spec charged = ledger.caught_up_by(last) + ledger.charged_before(last + 1)
+
+  proved require worked.is_sound(open),
+    open <= last,
+    ledger.is_always_told_by(worked.movements, open)
+  proved require if arrival is some(cost) { cost.is_sound(open) and cost.effect is :cost(_) }
+
+  // The entries move the cost and the depreciation by just what the revision says, and the postings
+  // grow by its charges and catch-ups.
+  claim if succeeds {
+    result.figure(:cost)
+        == arrived(arrival, last)
+          + ledger.terms_in(last).cost
+          - ledger.opening_cost()
+          - ledger.cost_removed_by(last)
+      and result.figure(:depreciation) == charged - ledger.depreciation_removed_by(last)
+      and result.figure(:posted)
+        == record.component.posted.sum(posting => Money(posting.amount)) + charged
+  }
 
   claim if succeeds {
     every entry in result.entries { entry.is_dated(open, through) }
   }
 
   var card = Card.new(policy, record.asset, record.component, worked.reworked.posted)
-  for movement in movements_through(worked, arrival, through) { card.enter(movement) }
+  spec blank = card
+  movements = movements_through(worked, arrival, through)
+  for at, movement in movements {
+    invariant every entry in card.entries { entry.is_dated(open, through) }
+    invariant every figure: Figure {
+      card.figure(figure)
+        == blank.figure(figure) + movements[..at].sum(each => each.change_in(figure))
+    }
+
+    card.enter(movement)
+  }
+
   card
+}
+
+spec fn arrived(arrival: Movement?, period: Int) -> Money {
+  if arrival is some(cost) { moved([cost], :cost, period) } else { 0 }
 }
 
 fn next_book(
@@ -108,7 +143,7 @@ fn repost(edit component: Component, asset: Str, postings: Map<Name, List<Postin
 
 // The cost of each replacement whose removal is still to be booked.
 fn arrivals_in(book: Book, open: Period) -> Map<Name, Movement> {
-  claim every _, cost in result { cost.is_sound(open) }
+  claim every _, cost in result { cost.is_sound(open) and cost.effect is :cost(_) }
 
   var arrivals = Map<Name, Movement>()
   for event in book.events {
@@ -138,6 +173,21 @@ fn movements_through(
         or worked.movements.has(movement)
         or (movement.effect is :charge(_)
           and worked.reworked.schedule.any(row => row.month == movement.month)))
+  }
+
+  claim every figure: Figure {
+    result.sum(movement => movement.change_in(figure))
+      == (if arrival is some(cost) { moved([cost], figure, period_of(through)) } else { Money(0) })
+        + moved(worked.movements, figure, period_of(through))
+        + if figure is :cost {
+          Money(0)
+        } else {
+          worked.reworked.schedule.sum(row => if period_of(row.month) < period_of(through) + 1 {
+            Money(row.charge)
+          } else {
+            Money(0)
+          })
+        }
   }
 
   var movements = List<Movement>()

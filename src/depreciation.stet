@@ -83,6 +83,10 @@ pub spec fn Worked.is_sound(self, open: Int) -> Bool {
   @reworked.starts_in(open) and @movements.all(movement => movement.is_sound(open))
 }
 
+pub spec fn Worked.ledger(self, record: Record) -> promises.Ledger {
+  promises.ledger_of(@reworked, record.component.terms, record.events())
+}
+
 // Each component is reworked alone, so nothing that happens to one can affect another.
 pub fn rework(record: Record, policy: Policy, open: Period) -> Worked {
   proved require record.is_split()
@@ -99,7 +103,9 @@ pub fn rework(record: Record, policy: Policy, open: Period) -> Worked {
       and promises.are_kept(result.reworked, record.component, record.events(), open)
   }
 
-  claim if succeeds { result.is_sound(open) }
+  claim if succeeds {
+    result.is_sound(open) and result.ledger(record).is_always_told_by(result.movements, open)
+  }
 
   var account = open_account(record, policy, open) catch Problem(problem) {
     fail Refusal { subject: :component(record.asset, record.component.id), problem }

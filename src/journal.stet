@@ -46,10 +46,27 @@ pub data Line { account: LedgerAccount, debit: Positive? = none, credit: Positiv
 // The debit, or the credit as a negative amount.
 pub fn Line.amount(self) -> Money { Money(@debit else 0) - Money(@credit else 0) }
 
+spec fn net_debit(lines: [Line], account: LedgerAccount) -> Money {
+  lines.sum(line => if line.account == account {
+    Money(line.debit else 0) - Money(line.credit else 0)
+  } else {
+    Money(0)
+  })
+}
+
+// What the entries debit to an account, less what they credit.
+pub spec fn debited(entries: [Entry], account: LedgerAccount) -> Money {
+  entries.sum(entry => net_debit(entry.lines, account))
+}
+
 // Positive amounts are debits, and come first. Negative ones are credits, and zeros are left out.
 pub fn lines(amounts: [(LedgerAccount, Money)]) -> List<Line> {
   claim result.sum(line => Money(line.debit else 0)) - result.sum(line => Money(line.credit else 0))
     == amounts.sum(each => each.1)
+  claim every account: LedgerAccount {
+    net_debit(result, account)
+      == amounts.sum(each => if each.0 == account { each.1 } else { Money(0) })
+  }
 
   var debits = List<Line>(), credits = List<Line>()
   for (account, amount) in amounts {

@@ -23,3 +23,28 @@ pub type Effect =
 
 // What was due before this year, as known at a catch-up that needs an earlier part.
 pub data EarlierYears { year_start: Period, due: Money }
+
+// The figures that a movement can change. Only claims use these.
+pub type Figure = cost | depreciation | posted
+
+pub spec fn Movement.change_in(self, figure: Figure) -> Money {
+  match @effect {
+    :cost(amount) => if figure is :cost { amount } else { 0 }
+    :catch_up(amount, _) => if figure is :cost { 0 } else { amount }
+    :charge(amount) => if figure is :cost { 0 } else { Money(amount) }
+    :disposal(entry, _) => match figure {
+      :cost => -entry.cost
+      :depreciation => -entry.depreciation
+      :posted => 0
+    }
+  }
+}
+
+// How far the movements have changed a figure by the end of `period`.
+pub spec fn moved(movements: [Movement], figure: Figure, period: Int) -> Money {
+  movements.sum(each => if period_of(each.month) <= period {
+    each.change_in(figure)
+  } else {
+    Money(0)
+  })
+}

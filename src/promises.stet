@@ -3,6 +3,7 @@
 import ./book { Component, Estimate, Event }
 import ./calendar { Period, period_count, period_of }
 import ./money { Amount, Money }
+import ./movement { Movement, moved }
 import ./revision { CatchUp, Cause, Decision, Disposal, Reworked, Row }
 import ./terms { Life, Method, Terms }
 
@@ -15,8 +16,7 @@ pub spec fn are_kept(reworked: Reworked, component: Component, events: [Event], 
 }
 
 pub spec fn follows_events(reworked: Reworked, first: Terms, events: [Event], open: Int) -> Bool {
-  Reworked { posted, decisions, catch_ups, disposals, schedule, .. } = reworked
-  ledger = Ledger { first, events, posted, decisions, catch_ups, disposals, schedule }
+  ledger = ledger_of(reworked, first, events)
   reworked.terms == terms_after(first, events)
     and corrected(first, events).make_sense()
     and ledger.rows_are_right()
@@ -24,9 +24,14 @@ pub spec fn follows_events(reworked: Reworked, first: Terms, events: [Event], op
     and ledger.decides_every_event(open)
     and ledger.entries_have_causes(open)
     and ledger.catch_ups_add_up()
-    and catch_ups_are_decided(catch_ups, decisions)
+    and catch_ups_are_decided(reworked.catch_ups, reworked.decisions)
     and ledger.is_removed_in(reworked.removed.map(month => period_of(month)))
     and ledger.disposals_are_right(reworked.terms.cost, reworked.final_book_value, open)
+}
+
+pub spec fn ledger_of(reworked: Reworked, first: Terms, events: [Event]) -> Ledger {
+  Reworked { posted, decisions, catch_ups, disposals, schedule, .. } = reworked
+  Ledger { first, events, posted, decisions, catch_ups, disposals, schedule }
 }
 
 // What was given for a component, beside the depreciation that's worked out for it.
@@ -156,6 +161,35 @@ pub spec fn Ledger.charged_before(self, period: Int) -> Money {
 
 pub spec fn Ledger.caught_up_by(self, period: Int) -> Money {
   @catch_ups.sum(entry => if period_of(entry.month) <= period { entry.amount } else { Money(0) })
+}
+
+pub spec fn Ledger.cost_removed_by(self, period: Int) -> Money {
+  @disposals.sum(entry => if period_of(entry.month) <= period { entry.cost } else { Money(0) })
+}
+
+pub spec fn Ledger.depreciation_removed_by(self, period: Int) -> Money {
+  @disposals.sum(entry => if period_of(entry.month) <= period {
+    entry.depreciation
+  } else {
+    Money(0)
+  })
+}
+
+// The cost after the events that earlier runs booked.
+pub spec fn Ledger.opening_cost(self) -> Money {
+  terms_after(@first, @events.filter(event => not event.is_new())).cost
+}
+
+// By the end of `period`, the movements hold the catch-ups and disposals, and have led to `cost`.
+pub spec fn Ledger.is_told_by(self, movements: [Movement], period: Int, cost: Money) -> Bool {
+  moved(movements, :posted, period) == @caught_up_by(period)
+    and moved(movements, :depreciation, period)
+      == @caught_up_by(period) - @depreciation_removed_by(period)
+    and moved(movements, :cost, period) == cost - @opening_cost() - @cost_removed_by(period)
+}
+
+pub spec fn Ledger.is_always_told_by(self, movements: [Movement], open: Int) -> Bool {
+  every period in open..period_count { @is_told_by(movements, period, @terms_in(period).cost) }
 }
 
 // The terms that hold in an open month. No new event with a later date has any say in them.
