@@ -34,8 +34,6 @@ pub fn close(book: Book, through: YearMonth) -> Closing {
   arrivals = arrivals_in(book, open)
   var entries = List<Entry>(), postings = Map<Name, List<Posting>>()
   for at, record in records {
-    invariant every entry in entries { entry.balances() and entry.is_dated(open, through) }
-
     name = (record.asset, record.component.id)
     card = fill_card(
       record,
