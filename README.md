@@ -4,6 +4,7 @@ A library that reworks depreciation after cost corrections, supplier credits, ne
 replaced components, with a small command that drives it. You give it a *book*: assets, their posted
 charges, a policy and events. For each component, it says whether each event corrects history or
 affects only the future, and returns catch-up entries, gains or losses on disposal and a new schedule.
+It can also *close* months, which gives their journal and the book for the next run.
 
 ## The command
 
@@ -11,10 +12,14 @@ affects only the future, and returns catch-up entries, gains or losses on dispos
     tmp/main examples/depot.json                   # a report, with schedules by year
     tmp/main examples/depot.json --format monthly  # the same, month by month
     tmp/main - --format json < examples/depot.json
+    tmp/main examples/depot.json --close 2027-04   # the journal, with totals for each month
+    tmp/main examples/depot.json --close 2027-04 --format json
+    tmp/main examples/depot.json --close 2027-04 --format book > next.json
 
-[examples/depot.txt](examples/depot.txt) is the report for [examples/depot.json](examples/depot.json).
-The command changes no file. It exits with 1 if the book is refused, with 2 for a wrong option or a
-file that can't be read, and with 3 if output was lost.
+[examples/depot.txt](examples/depot.txt) is the report for [examples/depot.json](examples/depot.json),
+and [examples/depot-journal.txt](examples/depot-journal.txt) is its journal through 2027-04.
+The command changes no file. It exits with 1 if the book or the close is refused, with 2 for a wrong
+option or a file that can't be read, and with 3 if output was lost.
 
 ## The library
 
@@ -33,6 +38,9 @@ book as records, or read it from JSON:
       }
     }
 
+`close(book, month)` in src/closing.stet returns a `Closing`, which has the `journal`
+(src/journal.stet) and the `next_book`. It fails with a `Refusal` too.
+
 ## A book
 
 Months are written `2027-01`. Amounts are exact to the cent, and go up to 10^15.
@@ -43,8 +51,12 @@ Months are written `2027-01`. Amounts are exact to the cent, and go up to 10^15.
 - **`policy.supplier_credits`** is `"correct_history"`, `"future_only"`, or
   `{"correct_within_months": 12}`, which treats a credit as an error if it's dated before the end of
   the component's twelfth month.
+- **`policy.year_starts`** is the month, from 1 to 12, that begins the financial year. Only closing
+  uses it, and without it nothing goes to retained earnings.
 - **`assets`** have an `id` and `components`. A component has an `id`, its `terms` as they were first
-  recorded, and the depreciation that's `posted`, month by month or as one total.
+  recorded, and the depreciation that's `posted`, month by month or as totals. **Split a total at the
+  year's start,** since a posting counts for the year of its month. One that's marked
+  `"earlier_years": true` counts for the years before.
 - **`terms`** are `cost`, `salvage` (0 if left out), `start`, `life_months` and `method`, which is
   `straight_line`, `sum_of_years_digits`, `declining_150` or `double_declining`.
 - **`events`** have an `id`, an `asset`, a `component`, the `month` when they happen, and a `change`:
@@ -58,9 +70,34 @@ Months are written `2027-01`. Amounts are exact to the cent, and go up to 10^15.
 
 Posted charges are always checked against those that were due, and a difference is an error too.
 
-**For the next run,** add the charges and catch-ups that you booked to `posted`, and move
-`closed_through` on. Leave the terms alone and keep the events, but give each one that you booked a
-`booked_in` with the month of its decision. Without that it's taken as new, and is booked again.
+An error's catch-up may pass a later salvage estimate, since those months were due under the old
+value. And a booked removal's gain is taken to have been right: a difference that's found in its
+postings is caught up, but doesn't change the gain.
+
+## Closing
+
+A close runs from the open month through the month that you name, which can't be closed already. Each
+entry of its journal has a `month`, an `asset`, a `component`, a `kind`, any `event`, and `lines`. A
+line has an `account`, and a positive `debit` or `credit`. A negative amount swaps the sides below.
+
+| `kind` | Debits | Credits |
+|-|-|-|
+| `cost`, for a correction, a supplier credit or a replacement | `cost` | `clearing` |
+| `catch_up` or `charge` | `expense` | `accumulated_depreciation` |
+| `disposal`, or its later adjustment | `accumulated_depreciation`, proceeds to `clearing`, and a loss to `gain_or_loss` | `cost` |
+
+With `year_starts`, `retained_earnings` takes what belongs to earlier years. That's a material
+catch-up's part for those years, if that's material too, and a material gain, loss or adjustment
+whose removal is dated in them. Whatever a credit for the future causes stays in this year.
+
+If a catch-up needs that part, and the component started before this year but all its postings count
+for this year, the close is refused. Split the total, or post 0 for an earlier year if nothing was
+charged then.
+
+**The next book** has `closed_through` moved on, the journal's charges and catch-ups in `posted`, and
+a `booked_in` on each event that's been booked. Later events stay forecasts. Add new events to it, and
+leave the terms and the old events alone. If you keep a book by hand instead, an event without its
+`booked_in` is taken as new, and is booked again.
 
 [NOTES.md](NOTES.md) has the open questions and the finer rules.
 
@@ -93,7 +130,15 @@ claims are on `revise`, and src/promises.stet spells most of them out.
 rest on that. They also say nothing of when a book is refused, and they share the code's numbering of
 months.
 
-These are proved of one inner step, and only tested of a whole revision:
+These are proved of `close`:
+- It refuses a month that's closed already. When else it refuses is only tested.
+- Every entry has lines, its debits equal its credits, and it's dated in a month that's being closed.
+
+These are proved of one inner step, and only tested of a whole revision or close:
+- In total, a component's entries move its cost and its accumulated depreciation by just what its
+  revision says of the months that are closed, and its postings grow by those charges and catch-ups.
+  Finding a replacement's cost, and gathering the components into the journal and the next book, are
+  only tested.
 - An error that could be spread corrects history just when it reaches the materiality threshold.
 - Booking a new salvage value can cause only one catch-up: taking back an overcharge that was already
   there.
@@ -112,6 +157,11 @@ These are only tested, by examples and on generated books:
 - That adding an estimate changes no earlier entry, and so no earlier book value.
 - That a posted revision isn't booked again.
 - That among several assets, components and replacements, each comes out as it would by itself.
+- That closing in steps gives the same journal and the same book as closing at once, and that a book
+  which is closed to its end has nothing left to book.
+- The order of a journal's entries, and their other accounts. The slow model checks those for one
+  component, with what goes to retained earnings and when postings may hide a total.
+- That a close gives a book that can be revised, and refuses a book that can't be.
 
 Only examples cover the other refusals, such as those for ids, the reasons that decisions give, the
-JSON and the report. Arithmetic is checked for overflow at run time.
+JSON and the reports. Arithmetic is checked for overflow at run time.
