@@ -1,9 +1,7 @@
 # Notes
 
 ## Open questions about the spec
-- **Does a credit for the future stay in this year if it's booked before a late removal?** Its own
-  entries do. But it has lowered the cost that's written off, and the gain or loss is the removal's,
-  so all of that can go to retained earnings. The other way is to split the gain.
+None.
 
 ## Rules that must always hold
 1. A changed estimate never alters earlier periods.
@@ -20,6 +18,8 @@
    Nothing is lost.
 8. Every entry balances, and the journal moves each component's cost and depreciation by just what
    its revision says.
+9. Merging never changes what a component's postings add up to.
+10. With merging on, a component's list of postings stays short, however many months are closed.
 
 ## Other rules
 - A policy holds a materiality threshold, a rule for supplier credits and, if it likes, the month
@@ -86,13 +86,27 @@
   catch-up, less what's been charged for that time. If that's material too, it goes to retained
   earnings, and the rest to expense. So does a material gain, loss or adjustment go there, if the
   removal is dated before this year. Without `year_starts`, nothing does.
-- Whatever a credit for the future causes stays in this year. What it takes back counts for the year
+- A credit for the future has its own entries in this year. What it takes back counts for the year
   that it's booked in, when a later catch-up works out what was due.
+- A credit for the future that's booked before a late removal lowers the cost that's written off. The
+  gain or loss is the removal's and isn't split, so all of it can go to retained earnings.
 - A close is refused if a catch-up in its months needs an earlier part, and the component was first
   recorded as starting before this year, and has postings but none for earlier years.
-- The next book has a posting for each charge and catch-up, and a part that went to retained earnings
-  has its own, marked `earlier_years`. If a component's first posting would look like a total that
-  hides earlier years, a marked posting of 0 comes before it.
-- A close is refused if a posting in the next book, or a component's running total of them, would be
-  more than the largest amount, since that book couldn't be used.
+- Unless they're merged, the next book has a posting for each charge and catch-up, and a part that
+  went to retained earnings has its own, marked `earlier_years`. If a component's first posting would
+  look like a total that hides earlier years, a marked posting of 0 comes before it.
+- A close is refused if one of those postings, or a component's running total of them, would be more
+  than the largest amount, since the next book couldn't be used. That's so with merging on too.
 - The calendar's last month can be closed, though the next book then has no open month to revise.
+
+### Merging
+- Totals "will do" if every later close gives the same journal, or the same refusal, as it would
+  without merging (rule 7). So with `year_starts`, what counts for the years before the next open
+  month's is totaled apart from the rest, and comes first. A total that may hide earlier years still
+  may after merging.
+- If one of those two totals is 0, it's merged into the other. But a 0 for earlier years stays if the
+  component was first recorded as starting before this year, since it shows that nothing is hidden.
+  So closing in steps can date a total later than closing at once does, though the amounts agree.
+- A total is marked `earlier_years` just if it's for earlier years and is dated in this one.
+- A total that's more than the largest amount is written in as few parts as will hold it.
+- The next book leaves `merge_postings` out if it's false. A null is refused.
