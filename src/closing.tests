@@ -309,6 +309,14 @@ test "last year's loss goes to retained earnings, but a credit for the future do
   ]
 }
 
+test "a credit for the future before a late removal lowers the write-off, and the loss isn't split" {
+  expect entries(and_then(sold_in("2026-10", 5000), "2026-08", credit(300)), "2027-03")[1..] == [
+    "2027-03 roof cost for E2: clearing 300, cost -300",
+    "2027-03 roof disposal for E1: "
+      + "accumulated_depreciation 4500, clearing 5000, retained_earnings 2200, cost -11700",
+  ]
+}
+
 fn is_retained(book: Book, through: Str) -> Bool {
   last = close(book, month(through)).journal.entries.last_where(entry => entry.kind is :disposal)
     else panic("there should be a disposal")
