@@ -5,6 +5,7 @@ import ./calendar { Period, month_of, period_of }
 import ./card { Card }
 import ./depreciation { Worked }
 import ./journal { Entry, Journal }
+import ./merging
 import ./money { Money }
 import ./movement { Figure, Movement, moved }
 import ./policy { Policy }
@@ -47,7 +48,7 @@ pub fn close(book: Book, through: YearMonth) -> Closing {
     }
 
     entries.extend(card.entries)
-    postings[name] = card.component.posted
+    postings[name] = next_postings(card.component, book.policy, through)
   }
 
   entries.sort_by_int(entry => period_of(entry.month))
@@ -109,6 +110,14 @@ fn fill_card(
 
 spec fn arrived(arrival: Movement?, period: Int) -> Money {
   if arrival is some(cost) { moved([cost], :cost, period) } else { 0 }
+}
+
+fn next_postings(component: Component, policy: Policy, through: YearMonth) -> List<Posting> {
+  if not policy.merge_postings { return component.posted }
+
+  // The year that matters is the next open month's, and the calendar's last month has none.
+  next_open = Period.of(period_of(through) + 1)
+  merging.merged(component, if next_open is some(open) { policy.year_start(open) } else { none })
 }
 
 fn next_book(

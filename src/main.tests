@@ -120,6 +120,35 @@ test "a close that's refused prints no journal and no book" with scenarios {
   })
 }
 
+fn with_merging(value: Str) -> Text {
+  depot.replace(`"materiality"`, "\"merge_postings\": {value}, \"materiality\"")
+}
+
+test "merging changes only the next book, which keeps the setting" with scenarios {
+  with_tool(() => {
+    expect run_command("-", input: with_merging("true")).stdout == depot_report
+    expect run_command("- --close 2027-04", input: with_merging("true")).stdout == depot_journal
+
+    april = run_command("- --close 2027-04 --format book", input: with_merging("true")).stdout
+    expect april.contains(`"merge_postings": true`) and april.count(`"earlier_years"`) == 3
+
+    listed = run_command("- --close 2027-04 --format book", input: depot).stdout
+    expect not listed.contains("merge_postings") and listed.count(`"earlier_years"`) == 11
+    expect run_command("- --close 2027-04 --format book", input: with_merging("false")).stdout
+      == listed
+  })
+}
+
+test "a setting for merging that isn't true or false is refused" with scenarios {
+  value = each(`"yes"`, `"true"`, "1", "null")
+  problem = if value == "null" { "is null" } else { "must be true or false" }
+  command = each("-", "- --close 2027-04", "- --close 2027-04 --format book")
+  with_tool(() => {
+    expect run_command(command, input: with_merging(value))
+      == refused(`"policy.merge_postings": ` + problem)
+  })
+}
+
 test "a wrong month to close, or a next book without one, exits with 2" with scenarios {
   with_tool(() => {
     expect run_command("van.json --close 2027-13") == CommandResult {

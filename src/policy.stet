@@ -1,4 +1,5 @@
 // Decides whether something corrects history or affects only the future.
+import json { Json }
 import time
 import ./calendar { Period }
 import ./money { Amount, Money }
@@ -8,7 +9,12 @@ pub data Policy {
   materiality: Amount,  // An error that misstates depreciation by this much is corrected at once.
   supplier_credits: CreditRule,
   year_starts: time.Month? = none,  // Without it, nothing goes to retained earnings.
+
+  // Whether the next book has totals in place of a list.
+  merge_postings: Bool = false,
 }
+
+pub Policy is Json { omits_defaults = true }
 
 // Whether a credit means that the cost was wrong all along, or only lowers what's left.
 pub type CreditRule =
