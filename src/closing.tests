@@ -543,3 +543,30 @@ test "figures from the whole of their ranges close to a usable book or are refus
   expect is_accepted(book)
   expect is_accepted(closing.next_book) or through == month("9999-12")
 }
+
+test "postings of any size merge to a usable book that closes as the listed one does" (
+  amounts: List<(SignedAmount, Bool)>,
+  cost: Amount,
+) {
+  // Each is taken back in the other year, so that the two years' totals grow apart.
+  var posted = List<Posting>()
+  for (amount, is_halved) in amounts.first_items(8) {
+    posted.push(posting("2026-12", amount))
+    posted.push(posting("2027-01", if is_halved { -amount.div(2, :down) } else { -amount }))
+  }
+
+  book = with_materiality(case(cost, "2026-01", 24, posted, "2027-01"), each(100, max_amount))
+  for through in ["2027-02", "2027-12"] {
+    listed = outcome(book, through)
+    expect outcome(merging(book), through)?.journal == listed?.journal
+  }
+
+  february = outcome(merging(book), "2027-02")?.next_book else return
+  expect depreciation.revise(february) == depreciation.revise(closed(book, "2027-02"))
+  expect outcome(and_then(february, "2027-03", true_cost(0)), "2027-03")?.journal
+    == outcome(and_then(closed(book, "2027-02"), "2027-03", true_cost(0)), "2027-03")?.journal
+}
+
+fn outcome(book: Book, through: Str) -> Closing? {
+  close(book, month(through)) catch Refusal(_) { none }
+}

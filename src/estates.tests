@@ -2,7 +2,7 @@
 // own, and has to come out just as it does in a book by itself, which is what the model checks.
 import json
 import time { YearMonth }
-import ./book { Asset, Book, Change, Component, Event }
+import ./book { Asset, Book, Change, Component, Event, Posting }
 import ./calendar { period_of }
 import ./closing { Closing }
 import ./depreciation
@@ -153,6 +153,60 @@ test "closing in steps gives the same journal and the same book as closing at on
 
   expect at_once?.journal.entries == entries
   expect at_once?.next_book == next
+}
+
+// Takes out the postings of each component and replacement.
+fn take_postings(edit book: Book) -> List<List<Posting>> {
+  var all = List<List<Posting>>()
+  for edit asset in book.assets {
+    for edit component in asset.components { all.push(replace(edit component.posted, [])) }
+  }
+
+  for edit event in book.events {
+    if edit event.change is :removal(removal) and edit removal.replacement is some(component) {
+      all.push(replace(edit component.posted, []))
+    }
+  }
+
+  all
+}
+
+fn expect_merged(merged_book: Book, listed_book: Book) {
+  var merged = merged_book, listed = listed_book
+  totals = take_postings(edit merged)
+  for at, postings in take_postings(edit listed) {
+    expect totals[at].size
+      <= min(postings.size, if listed.policy.year_starts is none { 1 } else { 2 })
+    expect totals[at].sum(total => Money(total.amount)) == postings.sum(each => Money(each.amount))
+    expect totals[at].map(total => total.month).max() == postings.map(each => each.month).max()
+  }
+
+  listed.policy.merge_postings = true
+  expect merged == listed
+}
+
+test "merging at each close keeps the book short, and changes no revision, journal or refusal" (
+  estate: Estate,
+  step: Months,
+  more_steps: List<Months>,
+) {
+  var listed = estate.book()
+  if each(false, true) { listed.policy.year_starts = none }
+
+  var merged = copy listed
+  merged.policy.merge_postings = true
+  for months in each<List<Months>>([step] + more_steps.first_items(3), List.filled(step, 1)) {
+    expect depreciation.revise(merged) == depreciation.revise(listed)
+
+    through = months_on(listed, months)
+    with_merging = try_close(merged, through)
+    without = try_close(listed, through)
+    expect with_merging?.journal == without?.journal
+
+    merged = with_merging?.next_book else return
+    listed = without?.next_book else return
+    expect_merged(merged, listed)
+  }
 }
 
 fn debits(entries: [Entry], account: LedgerAccount) -> Money {

@@ -1,11 +1,13 @@
 // A slow model of the rules, which shares no code with the library. It works everything out afresh
 // from the list of what has happened.
 import time
+import ./book { Posting }
 import ./closing
 import ./depreciation
 import ./journal { Kind, LedgerAccount }
+import ./money { Money }
 import ./refusal { Refusal }
-import ./stories { Dated, Layout, Months, Story, calendar_month }
+import ./stories { Dated, Early, Layout, Months, Story, calendar_month }
 import ./terms { Method }
 
 data State { cost: Int, salvage: Int, start: Int, life: Int, method: Method, charged: Int = 0 }
@@ -353,4 +355,71 @@ test "the journal agrees with the model" (
       Map.of(entry.lines, line => (line.account, line.amount().units)),
     )
   )
+}
+
+// Merging
+
+// All that a close in the year from `this_year` can tell from the postings.
+data Reading { total: Int, earlier: Int, may_be_hidden: Bool }
+
+fn reading(postings: [Posting], start: Int, this_year: Int) -> Reading {
+  earlier = postings.filter(each => each.earlier_years or each.month < calendar_month(this_year))
+  Reading {
+    total: postings.sum(each => each.amount.units),
+    earlier: earlier.sum(each => each.amount.units),
+    may_be_hidden: start < this_year and postings.size > 0 and earlier.size == 0,
+  }
+}
+
+fn as_one(postings: [Posting], earlier_years: Bool = false) -> List<Posting> {
+  month = postings.map(each => each.month).max() else return []
+  [Posting { month, amount: Money.units(postings.sum(each => each.amount.units)), earlier_years }]
+}
+
+// Tries ways to merge, with the fewest totals and marks first, until one reads the same.
+fn expected_totals(postings: [Posting], start: Int, this_year: Int) -> List<Posting> {
+  earlier = postings.filter(each => each.earlier_years or each.month < calendar_month(this_year))
+  rest = postings.filter(each => not earlier.has(each))
+  ways = [
+    as_one(postings),
+    as_one(postings, earlier_years: true),
+    as_one(earlier) + as_one(rest),
+    as_one(earlier, earlier_years: true) + as_one(rest),
+  ]
+
+  ways.first_where(way => reading(way, start, this_year) == reading(postings, start, this_year))
+    else panic("two totals always do")
+}
+
+// These are so few that totals often come to 0.
+type FewCents = Int where -2 <= it <= 2
+
+test "the merged postings agree with the model" (
+  story: Story,
+  posted: List<(Early, FewCents, Bool)>,
+  year_starts: time.Month,
+  months: Months,
+) {
+  // The months are in 2027, so that no year starts before the month that's numbered 0.
+  start = story.figures.start + 12
+  var book = story.book([])
+  book.closed_through = calendar_month(20)
+  book.policy.year_starts = year_starts
+  book.policy.materiality = 1_000_000
+
+  edit roof = book.assets[0].components[0]
+  roof.terms.start = calendar_month(start)
+  roof.terms.salvage = 0
+  if each(false, true) { roof.terms.cost = 0 }
+  roof.posted = posted.first_items(each(2, 6)).map(((month, cents, earlier_years)) => Posting {
+    month: calendar_month(month + 12),
+    amount: Money.units(cents),
+    earlier_years,
+  })
+
+  through = 20 + each(1, months)
+  listed = closing.close(book, calendar_month(through)).next_book.assets[0].components[0].posted
+  book.policy.merge_postings = true
+  expect closing.close(book, calendar_month(through)).next_book.assets[0].components[0].posted
+    == expected_totals(listed, start, year_start(through + 1, year_starts))
 }
