@@ -27,6 +27,14 @@ pub fn close(book: Book, through: YearMonth) -> Closing {
     }
   }
 
+  claim if succeeds and book.policy.merge_postings {
+    every asset: Text, component: Component {
+      if result.next_book.has(asset, component) {
+        merging.are_few(component.posted, next_year_start(book.policy, through))
+      }
+    }
+  }
+
   open = depreciation.first_open_period(book)
   records = register.records(book, open)
   all_worked = records.map(record => depreciation.rework(record, book.policy, open))
@@ -35,6 +43,12 @@ pub fn close(book: Book, through: YearMonth) -> Closing {
   arrivals = arrivals_in(book, open)
   var entries = List<Entry>(), postings = Map<Name, List<Posting>>()
   for at, record in records {
+    invariant if book.policy.merge_postings {
+      every _, posted in postings {
+        merging.are_few(posted, next_year_start(book.policy, through))
+      }
+    }
+
     name = (record.asset, record.component.id)
     card = fill_card(
       record,
@@ -113,11 +127,15 @@ spec fn arrived(arrival: Movement?, period: Int) -> Money {
 }
 
 fn next_postings(component: Component, policy: Policy, through: YearMonth) -> List<Posting> {
-  if not policy.merge_postings { return component.posted }
+  claim merging.sum_of(result) == merging.sum_of(component.posted)
 
-  // The year that matters is the next open month's, and the calendar's last month has none.
-  next_open = Period.of(period_of(through) + 1)
-  merging.merged(component, if next_open is some(open) { policy.year_start(open) } else { none })
+  if not policy.merge_postings { return component.posted }
+  merging.merged(component, next_year_start(policy, through))
+}
+
+// The start of the next open month's year. The calendar's last month has no month after it.
+fn next_year_start(policy: Policy, through: YearMonth) -> Period? {
+  policy.year_start(try Period.of(period_of(through) + 1))
 }
 
 fn next_book(
@@ -126,11 +144,25 @@ fn next_book(
   open: Period,
   through: YearMonth,
 ) -> Book {
-  for edit asset in book.assets {
+  claim every asset: Text, component: Component {
+    if result.has(asset, component) { postings.get((asset, component.id)) == component.posted }
+  }
+
+  for at, edit asset in book.assets {
+    invariant every done in book.assets[..at] {
+      done.components.all(each => postings.get((done.id, each.id)) == each.posted)
+    }
+
     for edit component in asset.components { repost(edit component, asset.id, postings) }
   }
 
-  for edit event in book.events {
+  for at, edit event in book.events {
+    invariant every done in book.events[..at] {
+      if done.change is :removal(removal) and removal.replacement is some(each) {
+        postings.get((done.asset, each.id)) == each.posted
+      }
+    }
+
     booked = event.booking_period(open)
     if booked <= period_of(through) { event.booked_in = month_of(booked) }
 
