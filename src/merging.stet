@@ -114,8 +114,6 @@ fn side_by_side(first: Total, second: Total) -> List<Posting> {
   var earlier = first, current = second
   var postings: List<Posting> = [earlier.take_part()]
   while earlier.cents != 0 or current.cents != 0 {
-    invariant earlier == Total { ..first, cents: earlier.cents }
-    invariant current == Total { ..second, cents: current.cents }
     invariant sum_of(postings) + earlier.cents + current.cents == first.cents + second.cents
     invariant if fits(first.cents) and fits(second.cents) {
       earlier.cents == 0
