@@ -54,6 +54,15 @@ left=$("$PROGRAM" next.json --format json | total_cents)
 expect_equal $((closed + left)) "$(total_cents < wide.out)"
 expect_equal "$("$PROGRAM" years.json --close 2027-12 | grep -c 'catch-up .* retained earnings')" 10000
 
+# Merged, each component has two totals in the year and one at its end, and the journals agree.
+sed 's/"materiality"/"merge_postings": true, &/' years.json > merging.json
+"$PROGRAM" merging.json --close 2027-06 --format book > june.json
+expect_equal "$(grep -c '"earlier_years"' june.json)" 20000
+first=$("$PROGRAM" merging.json --close 2027-06 --format json | accumulated_cents)
+second=$("$PROGRAM" june.json --close 2027-12 --format json | accumulated_cents)
+expect_equal $((first + second)) "$closed"
+expect_equal "$("$PROGRAM" june.json --close 2031-12 --format book | grep -c '"earlier_years"')" 10000
+
 # One component whose life is the whole calendar, with a credit every 100 years.
 awk -v policy="$policy" 'BEGIN {
   printf "{\"closed_through\": \"0000-01\", %s, \"assets\": [{\"id\": \"a\", \"components\": [", policy
@@ -69,3 +78,5 @@ awk -v policy="$policy" 'BEGIN {
 expect_equal "$(total_cents < long.out)" $(((1000000000 - 100) * 100))
 expect_equal "$("$PROGRAM" long.json --close 9999-12 --format json | accumulated_cents)" \
   "$(total_cents < long.out)"
+sed 's/"materiality"/"merge_postings": true, "year_starts": 1, &/' long.json > merging.json
+expect_equal "$("$PROGRAM" merging.json --close 9999-06 --format book | grep -c '"earlier_years"')" 2
