@@ -53,6 +53,8 @@ Months are written `2027-01`. Amounts are exact to the cent, and go up to 10^15.
   the component's twelfth month.
 - **`policy.year_starts`** is the month, from 1 to 12, that begins the financial year. Only closing
   uses it, and without it nothing goes to retained earnings.
+- **`policy.merge_postings`** is `true` to keep the next book short, as described under Closing. It's
+  `false` if left out. Revising takes no notice of it.
 - **`assets`** have an `id` and `components`. A component has an `id`, its `terms` as they were first
   recorded, and the depreciation that's `posted`, month by month or as totals. **Split a total at the
   year's start,** since a posting counts for the year of its month. One that's marked
@@ -88,7 +90,8 @@ line has an `account`, and a positive `debit` or `credit`. A negative amount swa
 
 With `year_starts`, `retained_earnings` takes what belongs to earlier years. That's a material
 catch-up's part for those years, if that's material too, and a material gain, loss or adjustment
-whose removal is dated in them. Whatever a credit for the future causes stays in this year.
+whose removal is dated in them. A credit for the future has its own entries in this year. If it's
+booked before a late removal, it lowers the cost that's written off, and the gain or loss isn't split.
 
 If a catch-up needs that part, and the component started before this year but all its postings count
 for this year, the close is refused. Split the total, or post 0 for an earlier year if nothing was
@@ -99,7 +102,16 @@ a `booked_in` on each event that's been booked. Later events stay forecasts. Add
 leave the terms and the old events alone. If you keep a book by hand instead, an event without its
 `booked_in` is taken as new, and is booked again.
 
-[NOTES.md](NOTES.md) has the open questions and the finer rules.
+**With `"merge_postings": true`** in the policy, the next book has each component's postings, old and
+new, merged into as few totals as will do. Each is dated in the latest month that it replaces. The
+journal is the same either way, and the next book keeps the setting. **The journals are then the only
+record of each month's charge,** so keep them.
+
+Without `year_starts`, that's one total. With it, there can be two until the year is closed: one for
+earlier years and one for this year, which a later catch-up needs to tell apart. So if you add or
+change `year_starts` after merging, split the totals at the new year's start, from the journals.
+
+[NOTES.md](NOTES.md) has the finer rules.
 
 ## What's proved, and what's tested
 
@@ -133,12 +145,17 @@ months.
 These are proved of `close`:
 - It refuses a month that's closed already. When else it refuses is only tested.
 - Every entry has lines, its debits equal its credits, and it's dated in a month that's being closed.
+- With merging on, each component and replacement in the next book has at most one posting, or two
+  with `year_starts`. There are more only if this year's total, or the earlier years', is over 10^15.
 
 These are proved of one inner step, and only tested of a whole revision or close:
 - In total, a component's entries move its cost and its accumulated depreciation by just what its
   revision says of the months that are closed, and its postings grow by those charges and catch-ups.
   Finding a replacement's cost, and gathering the components into the journal and the next book, are
   only tested.
+- Merging a component's postings keeps what they add up to, and leaves none just if there were none.
+  For the year that it's given, it also keeps their total for earlier years, and whether they may hide
+  one. Finding that year is only tested.
 - An error that could be spread corrects history just when it reaches the materiality threshold.
 - Booking a new salvage value can cause only one catch-up: taking back an overcharge that was already
   there.
@@ -158,7 +175,9 @@ These are only tested, by examples and on generated books:
 - That a posted revision isn't booked again.
 - That among several assets, components and replacements, each comes out as it would by itself.
 - That closing in steps gives the same journal and the same book as closing at once, and that a book
-  which is closed to its end has nothing left to book.
+  which is closed to its end has nothing left to book. The books are compared with merging off.
+- That merging at each close changes no revision, journal or refusal, then or later, and nothing else
+  in the book. The slow model checks the totals' dates and marks, and that fewer wouldn't do.
 - The order of a journal's entries, and their other accounts. The slow model checks those for one
   component, with what goes to retained earnings and when postings may hide a total.
 - That a close gives a book that can be revised, and refuses a book that can't be.
