@@ -121,21 +121,22 @@ claims are on `revise`, and src/promises.stet spells most of them out.
 - A component ends with the terms that its own events give it. Its posted total is the book's, and
   that, its catch-ups, its scheduled charges and its final book value add up to its cost.
 - Its terms as corrected have a salvage value of no more than the cost, and end by the year 9999.
-- Each open month is charged what the method gives, to the cent, for the book value by then and the
-  terms that hold then. No month is skipped, and a later estimate has no say in those terms.
+- From the open month on, each month is charged what the method gives, to the cent, for the book value
+  and the terms that hold then. No month is skipped, and a later estimate has no say in those terms.
 - Each row shows that month's cost less all depreciation so far, and that's never under the salvage
   value that holds in that month.
-- Unless a component is removed, its schedule leaves nothing to depreciate. If none of its events is
-  an estimate of the salvage value, it ends exactly on that value, or at or above it if it's removed.
+- Unless a component is removed, its schedule leaves nothing to depreciate. If it has no salvage
+  estimate, it ends exactly on its salvage value, or at or above that if it's removed.
 - No charge is scheduled in or after the month of a component's removal, and another component's
   removal doesn't stop its charges.
-- A new removal has a disposal in the month that it's booked in. With any later adjustments, that
-  writes off all the cost and depreciation, and the gain is the proceeds less the final book value.
-  A component that isn't removed has no disposal.
+- A new removal has a disposal in the month that it's booked in. With any adjustments in the same
+  revision, that writes off all the cost and depreciation, and the gain is the proceeds less the final
+  book value. Adjusting a removal that an earlier run booked is only tested.
+- A component that isn't removed has no disposal.
 - Every new event has a decision, and an estimate's is for the future only. No catch-up or disposal is
   put down to an estimate, or to an event that's marked as booked.
-- A catch-up starts from the total that's been charged before it, and comes with a decision in its
-  month that its cause corrects history.
+- A catch-up starts from the total that's been charged before it, and always comes with a decision to
+  correct history.
 - No charge, catch-up or disposal is dated in a closed month.
 
 **The proofs take each catch-up's size as it comes,** and the book values, charges and gains after it
@@ -148,26 +149,30 @@ These are proved of `close`:
 - With merging on, each component and replacement in the next book has at most one posting, or two
   with `year_starts`. There are more only if this year's total, or the earlier years', is over 10^15.
 
+**Whether an amount goes to this year's profit or to retained earnings isn't proved.**
+[REVIEWS.md](REVIEWS.md) has a case where that goes wrong.
+
 These are proved of one inner step, and only tested of a whole revision or close:
 - In total, a component's entries move its cost and its accumulated depreciation by just what its
   revision says of the months that are closed, and its postings grow by those charges and catch-ups.
   Finding a replacement's cost, and gathering the components into the journal and the next book, are
   only tested.
-- Merging a component's postings keeps what they add up to, and leaves none just if there were none.
-  For the year that it's given, it also keeps their total for earlier years, and whether they may hide
-  one. Finding that year is only tested.
-- An error that could be spread corrects history just when it reaches the materiality threshold.
-- Booking a new salvage value can cause only one catch-up: taking back an overcharge that was already
-  there.
+- Merging keeps what a component's postings add up to, both in all and for earlier years. It leaves a
+  component with no postings just if it had none. Postings that need splitting at the year's start
+  still do after merging, and no others do. Finding the year's start is only tested.
+- If the remaining life can absorb an error, the error corrects history just when it's material.
+  Whether the life can absorb it is only tested.
+- An estimate never adds depreciation for past months. Only a new salvage value can take some back,
+  and then just to what was due without that estimate. Working out what was due is only tested.
 - No catch-up charges past the salvage value, unless it's material or the component is removed. Those
   two can, under a salvage estimate.
 
 These are only tested, by examples and on generated books:
 - When there's a catch-up, and its size. A slow model checks those, which credits are errors, which
   figures and events are refused, and where a component with a new salvage value ends.
-- That after a catch-up, a book stands as the same book does when it's recorded rightly from the
-  first, with its credits, estimates and removal, even if an earlier run booked them. If that would
-  be under a salvage estimate, it may stop short by an immaterial amount.
+- That after a catch-up, a book has the schedule and the total gain that it would have had if it were
+  recorded rightly from the first. The schedule is the same even if an earlier run booked the other
+  events. A catch-up that would pass a salvage estimate may stop short by an immaterial amount.
 - That a schedule ends on a new salvage value, if the book value was at least that.
 - That no catch-up charges a month from the removal on, however late that's reported.
 - That a late removal answers for what was posted, and each other event only for what it changes.
