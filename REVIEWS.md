@@ -76,3 +76,54 @@ materiality is 100.
   README.md's example of the library. Nothing was wrong, and nothing panicked.
 - 50,000 components with lives of 40 years (about 1 GB of memory), 20,000 events on one component,
   30,000 replacements in a chain, and 500,000 postings. Each took under 3 seconds.
+
+## 2027-01-06, a second review, at 6f91fb3
+No new bug was found. The one above is still there.
+
+### For the owner to decide
+Each of these follows NOTES.md, but could hurt a user. The numbers and the component go on from the
+list above. Here `year_starts` is 1, and credits are for the future only.
+
+9. **A component that was sold last year can keep this year's charges.** This follows from 3. Start in
+   2025-07, post 9,000 in 2026-12 and 3,000 in 2027-06, and close 2027-07 with the life corrected to
+   12. Then report a sale for 5,000, dated 2026-10. The 3,000 stays in 2027's expense, with no warning.
+   If the sale is reported in the same run as the correction, the 3,000 is taken back.
+10. **A wrong start lets a total that spans two years through.** Record the start as 2027-01, with a
+    correction to 2026-01 that's booked in 2027-03, and post 9,000 by hand in 2027-06. Correct the cost
+    to 14,400 in 2027-07. Retained earnings get 7,200 and expense -5,400, where 1,200 and 600 are right.
+    README.md promises a refusal if the component "started before this year". Only NOTES.md says that
+    this means the start as first recorded.
+11. **An old estimate that's reported late overrides a newer one.** Close 2026 with a life of 60,
+    estimated in September. Then add an estimate of 12, dated 2026-03. January charges all 7,384.60
+    that's left, in place of 153.85. If both are reported in one run, September's wins.
+12. **No event corrects a sale's proceeds or lowers a credit, and editing a booked one isn't noticed.**
+    Close 2027-01 with a sale for 500, and change that to 5,000: no entry follows. Or close it with a
+    credit of 3,000, and change that to 300: the journals leave the cost at 9,000, but depreciation
+    runs to 11,700. README.md says to leave old events alone, but gives no other way.
+13. **Correcting to the cost that the report shows takes a credit off twice.** After a credit of 3,000,
+    the report says "cost 9,000.00". A correction to 9,000 then lowers the cost to 6,000.
+14. **A sale that's reported late takes this year's credit out of this year's profit.** Book a credit
+    of 1,000, dated 2027-02, and then report a sale dated 2026-10. All 1,000 goes to retained earnings.
+    If the sale is reported first, it's 2027's gain. The owner accepted this rule in the ticket for
+    merging, but the credit in that ticket's case is dated last year, before the sale.
+15. **A late sale can be refused for a start that the same book corrects.** Record the start as 2026-09.
+    In 2027-01, correct it to 2025-09 and report a sale dated 2026-06. The book is refused as "removed
+    before its start", until the correction is dated before the sale.
+
+### What was tried
+- 4,000 components, each closed month by month for three years, with late, current and forecast events
+  added between closes, against a separate model written for this review. Costs went from 15 cents to
+  10^14, and materiality from 0 to more than the cost. Depreciation always stayed between 0 and the
+  cost, and within materiality of what was due. A removal left no balance, and each month matched
+  closing at once.
+- The yearly and monthly reports and the text journal of those books, against their JSON. Every figure,
+  total, and debit or credit column agreed.
+- 10,000 sales with replacements, reported up to 26 months late and on time, compared by account and
+  by year. 360 differed. Of those, 357 had a credit this year after an earlier year's sale, as in the
+  bug above and in 14. The other three were case 9.
+- 2,893 edits of a next book, with each field in turn dropped, repeated or given an odd value, and an
+  unknown field in each object. None panicked, and each refusal printed no output. Ids with quotes,
+  backslashes, control characters and other scripts came back unchanged.
+- The ticket's 9,000 components, all in one asset, closed for five years without merging, and then for
+  five more from that 76 MB book. The first close's 567,000 entries were in order. Each run took under
+  2 seconds and 500 MB. A pipe that was silent for 40 seconds was still read.
