@@ -20,6 +20,8 @@ fn entries(book: Book, through: Str) -> List<Text> {
 
 fn true_cost(cost: Amount) -> Change { :correction(Correction { cost }) }
 
+fn true_life(life_months: Life) -> Change { :correction(Correction { life_months }) }
+
 fn credit(amount: Amount) -> Change { :supplier_credit(Credit { amount }) }
 
 fn sale(proceeds: Amount) -> Change { :removal(Removal { proceeds }) }
@@ -228,8 +230,7 @@ test "a part that went to retained earnings counts for the years before" {
 }
 
 fn life_too_long(posted: List<Posting>) -> Book {
-  true_life = Change.correction(Correction { life_months: 24 })
-  and_then(case(12_000, "2024-01", 48, posted, "2027-06"), "2027-07", true_life)
+  and_then(case(12_000, "2024-01", 48, posted, "2027-06"), "2027-07", true_life(24))
 }
 
 test "the rest of a catch-up can have the other sign" {
@@ -238,6 +239,41 @@ test "the rest of a catch-up can have the other sign" {
       "2027-07 roof catch_up for E1: "
         + "retained_earnings 3000, expense -1500, accumulated_depreciation -1500",
     ]
+}
+
+test "an error that cancels out across years still moves money between them" {
+  posted = [posting("2026-12", 90_000), posting("2027-06", 30_000)]
+  book = and_then(case(120_000, "2025-07", 24, posted, "2027-06"), "2027-07", true_life(12))
+  expect entries(book, "2027-07")
+    == ["2027-07 roof catch_up for E1: retained_earnings 30000, expense -30000"]
+  expect entries(with_year(book, none), "2027-07") == []
+
+  expect entries(and_then(closed(book, "2027-07"), "2026-10", sale(5000)), "2027-08") == [
+    "2027-08 roof disposal for E2: "
+      + "accumulated_depreciation 120000, clearing 5000, retained_earnings -5000, cost -120000",
+  ]
+}
+
+test "an error that's spread has an earlier part if it materially changes earlier years" {
+  // The credit takes 110 off last year, but January was 60 short, so only 60 is left to spread.
+  posted = [posting("2026-12", 5500), posting("2027-01", 440)]
+  var book = and_then(case(12_000, "2026-02", 24, posted, "2027-01"), "2027-02", credit(240))
+  book.policy.supplier_credits = :correct_history
+  expect entries(with_materiality(book, each(100, 110)), "2027-02")[1..] == [
+    "2027-02 roof catch_up for E1: expense 110, retained_earnings -110",
+    "2027-02 roof charge: expense 485, accumulated_depreciation -485",
+  ]
+  expect entries(with_materiality(book, 110.01), "2027-02")[1..]
+    == ["2027-02 roof charge: expense 485, accumulated_depreciation -485"]
+}
+
+test "a late removal has an earlier part, though its charges were taken back by hand this year" {
+  posted = [posting("2026-12", 6000), posting("2027-01", -1500)]
+  book = and_then(case(12_000, "2026-01", 24, posted, "2027-01"), "2026-10", sale(7500))
+  expect entries(book, "2027-02") == [
+    "2027-02 roof catch_up for E1: expense 1500, retained_earnings -1500",
+    "2027-02 roof disposal for E1: accumulated_depreciation 4500, clearing 7500, cost -12000",
+  ]
 }
 
 test "an immaterial earlier part stays in this year" {
@@ -346,14 +382,19 @@ test "an adjustment is weighed by itself, in the year of its own month" {
 
 test "a close that needs an earlier part is refused if the postings don't show it" {
   book = life_too_long([posting("2027-06", 10_500)])
-  expect close(book, month("2027-07")) fails Refusal {
+
+  // The catch-up is 1,500, and the correction adds 3,000 to what was due before this year.
+  refused = with_materiality(book, each(100, 2000, 3000))
+  expect close(refused, month("2027-07")) fails Refusal {
     subject: :component("depot", "roof"),
     problem: :hidden_total,
   }
 
-  expect is_accepted(book)
-  expect entries(each(with_materiality(book, 2000), with_year(book, none)), "2027-07")
-    == ["2027-07 roof catch_up for E1: expense 1500, accumulated_depreciation -1500"]
+  expect is_accepted(refused)
+  expect entries(
+    each(with_materiality(book, each(3000.01, 4000)), with_year(book, none)),
+    "2027-07",
+  ) == ["2027-07 roof catch_up for E1: expense 1500, accumulated_depreciation -1500"]
 }
 
 test "a posting of 0 for earlier years settles it" {
