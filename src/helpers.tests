@@ -39,6 +39,32 @@ pub fn and_then(take book: Book, when: Str, change: Change) -> Book {
   book
 }
 
+// The same book with no error ever made: its corrections, and the credits that count as errors, are
+// in the terms from the first. Nothing is immaterial, so the postings are put right at once.
+pub fn recorded_rightly(take book: Book) -> Book {
+  edit terms = book.assets[0].components[0].terms
+  for event in book.events {
+    if event.change is :correction(correction) { terms = correction.applied_to(terms) }
+  }
+
+  var kept = List<Event>()
+  for event in book.events {
+    is_early = match book.policy.supplier_credits {
+      :correct_history => true
+      :future_only => false
+      :correct_within_months(months) => terms.start.months_until(event.month) < months
+    }
+
+    match event.change {
+      :correction(_) => {}
+      :supplier_credit(credit) if is_early => terms.cost -= credit.amount
+      else => kept.push(event)
+    }
+  }
+
+  Book { ..book, events: kept, policy: Policy { ..book.policy, materiality: 0 } }
+}
+
 pub fn is_accepted(book: Book) -> Bool {
   _ = depreciation.revise(book) catch Refusal(_) { return false }
   true

@@ -13,7 +13,10 @@ import ./terms { Method }
 data State { cost: Int, salvage: Int, start: Int, life: Int, method: Method, charged: Int = 0 }
 
 // Something that's booked in a month, when the first `known` events have happened.
-data Booked { month: Int, known: Int, what: What, is_for_an_event: Bool = true }
+data Booked { month: Int, known: Int, what: What, source: Source = :last_event }
+
+// A review of the postings is also where a late sale's charges are taken back.
+type Source = last_event | review | other
 
 type What =
   | cost(Int)
@@ -143,7 +146,7 @@ fn bookings(story: Story, timeline: [Dated]) -> List<Booked> {
   var all = List<Booked>(), state = State { ..first_recorded(story, []), charged: story.posted }
   stop = sold_in(timeline)
   missed = state.revise(story, [], open, stop)
-  all.push(Booked { month: open, known: 0, what: :catch_up(missed), is_for_an_event: false })
+  all.push(Booked { month: open, known: 0, what: :catch_up(missed), source: :review })
 
   var is_sold = false
   for month in open..60 {
@@ -153,7 +156,7 @@ fn bookings(story: Story, timeline: [Dated]) -> List<Booked> {
         due = ideal(story, timeline[..at], month, stop).charged
         if state.charged > due and state.cost - state.charged < salvage {
           what = What.catch_up(due - state.charged)
-          all.push(Booked { month, known: at, what, is_for_an_event: false })
+          all.push(Booked { month, known: at, what, source: :other })
           state.charged = due
         }
       }
@@ -173,17 +176,17 @@ fn bookings(story: Story, timeline: [Dated]) -> List<Booked> {
 
     charge = if is_sold { 0 } else { state.charge(month) }
     state.charged += charge
-    all.push(Booked { month, known: 0, what: :charge(charge), is_for_an_event: false })
+    all.push(Booked { month, known: 0, what: :charge(charge), source: :other })
   }
 
-  all.filter(booked => booked.what is not (:cost(0) | :catch_up(0) | :charge(0)))
+  all
 }
 
 fn expected_entries(story: Story, timeline: [Dated]) -> Entries {
   var entries = Entries { charges: [], catch_ups: [], gains: [] }
   for Booked { month, what, .. } in bookings(story, timeline) {
     match what {
-      :cost(_) => {}
+      :cost(_) | :catch_up(0) | :charge(0) => {}
       :catch_up(cents) => entries.catch_ups.push((month, cents))
       :disposal(cost, charged, proceeds) => entries.gains.push((month, proceeds - cost + charged))
       :charge(cents) => entries.charges.push((month, cents))
@@ -243,6 +246,23 @@ fn due_before(story: Story, known: [Dated], month: Int, stop: Int?) -> Int {
   ideal(story, counted, month, stop).charged
 }
 
+// How far an error or a late sale changes what was due before the year that begins in `this_year`.
+fn change_before(story: Story, timeline: [Dated], booked: Booked, this_year: Int) -> Int {
+  known = timeline[..booked.known]
+  stop = sold_in(timeline)
+  was_due = match booked.source {
+    :review => due_before(story, known, this_year, none)
+    :last_event if is_error(story, known, known.size - 1) => {
+      due_before(story, known[..known.size - 1], this_year, stop)
+    }
+    else => return 0
+  }
+
+  due_before(story, known, this_year, stop) - was_due
+}
+
+fn Story.is_material(self, cents: Int) -> Bool { cents != 0 and cents.abs() >= @materiality }
+
 // Returns none if the close is to be refused.
 fn expected_journal(
   story: Story,
@@ -255,7 +275,7 @@ fn expected_journal(
   for booked in bookings(story, timeline).filter(each => each.month <= through) {
     known = timeline[..booked.known]
     this_year = year_start(booked.month, year_starts)
-    stays = booked.is_for_an_event
+    stays = booked.source is :last_event
       and known[known.size - 1].happening is :credit(_)
       and not is_error(story, known, known.size - 1)
 
@@ -267,7 +287,8 @@ fn expected_journal(
       }
       :catch_up(cents) => {
         var earlier = 0
-        if cents.abs() >= story.materiality and not stays {
+        if (story.is_material(cents) and not stays)
+            or story.is_material(change_before(story, timeline, booked, this_year)) {
           if story.figures.start < this_year
               and posted.size > 0
               and posted.all(each => each.counts_for >= this_year) {

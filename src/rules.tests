@@ -1,8 +1,8 @@
 // The rules in NOTES.md, tried on generated stories. These tests look only at books and revisions,
 // as a bookkeeper would, and know nothing of how the figures are worked out.
 import time { YearMonth }
-import ./book { Book, Change, Estimate, Event, Posting }
-import ./helpers { and_then, depot, gains, is_accepted, roof }
+import ./book { Book, Change, Estimate, Posting }
+import ./helpers { and_then, depot, gains, is_accepted, recorded_rightly, roof }
 import ./money { Amount, Money, SignedAmount }
 import ./policy { Policy }
 import ./revision { CatchUp, Cause, Reworked }
@@ -132,32 +132,6 @@ fn expect_same_ending(reworked: Reworked, right: Reworked, materiality: Money) {
     or (reworked.removed is none
       and right_ending < ending <= reworked.terms.salvage
       and ending - right_ending < materiality)
-}
-
-// The same book with no error ever made: its corrections, and the credits that count as errors, are
-// in the terms from the first. Nothing is immaterial, so the postings are put right at once.
-fn recorded_rightly(take book: Book) -> Book {
-  edit terms = book.assets[0].components[0].terms
-  for event in book.events {
-    if event.change is :correction(correction) { terms = correction.applied_to(terms) }
-  }
-
-  var kept = List<Event>()
-  for event in book.events {
-    is_early = match book.policy.supplier_credits {
-      :correct_history => true
-      :future_only => false
-      :correct_within_months(months) => terms.start.months_until(event.month) < months
-    }
-
-    match event.change {
-      :correction(_) => {}
-      :supplier_credit(credit) if is_early => terms.cost -= credit.amount
-      else => kept.push(event)
-    }
-  }
-
-  Book { ..book, events: kept, policy: Policy { ..book.policy, materiality: 0 } }
 }
 
 test "after a catch-up, a book with other events stands as if it had been recorded rightly" (

@@ -1,0 +1,75 @@
+// Money has to land in the right year. These tests hold a book whose mistakes are put right later
+// to one that never had them, and know nothing of how an entry is split.
+import time { YearMonth }
+import ./book { Book }
+import ./closing
+import ./helpers { is_accepted, recorded_rightly }
+import ./journal { Entry, LedgerAccount }
+import ./money { Money }
+import ./stories { Dated, Figures, Gap, Story, calendar_month }
+
+// A story's book with nothing posted, so that its journals have all of its depreciation. The
+// materiality is nil, or small beside the amounts.
+fn Story.new_book(self, timeline: [Dated], year_starts: time.Month, is_exact: Bool) -> Book {
+  var book =
+    Story { ..self, materiality: if is_exact { 0 } else { @materiality / 100 } }.book(timeline)
+  book.assets[0].components[0].posted = []
+  book.policy.year_starts = year_starts
+  book
+}
+
+// An account's balance in the year that begins with `first`. Earlier years' profit has been
+// carried to retained earnings.
+fn balance(entries: [Entry], account: LedgerAccount, first: YearMonth) -> Money {
+  var total: Money = 0
+  for entry in entries {
+    for line in entry.lines {
+      is_carried = entry.month < first and line.account is :expense | :gain_or_loss
+      if account == if is_carried { :retained_earnings } else { line.account } {
+        total += line.amount()
+      }
+    }
+  }
+
+  total
+}
+
+fn journal_through(book: Book, through: YearMonth) -> List<Entry> {
+  closing.close(book, through).journal.entries
+}
+
+// `entries` are all that have been booked for `book`. Each of its events may leave an immaterial
+// amount in the wrong year, and so may the first catch-up and the error that's still being spread.
+fn expect_right_year(entries: [Entry], book: Book, through: YearMonth) {
+  var first = through
+  while first.month != book.policy.year_starts {
+    first = first.plus_months(-1) else panic("stories start long after the calendar")
+  }
+
+  right = journal_through(recorded_rightly(book), through)
+  allowed = book.policy.materiality * (book.events.size + 2)
+  for account in [LedgerAccount.expense, :gain_or_loss, :retained_earnings] {
+    expect (balance(entries, account, first) - balance(right, account, first)).abs() <= allowed
+  }
+}
+
+test "after a correction, the year stands as if the book had been right from the first" (
+  story: Story,
+  truth: Figures,
+  gap: Gap,
+  year_starts: time.Month,
+) {
+  timeline = story.accepted(story.timeline().filter(dated => dated.happening is not :sale(_)))
+
+  // A new life changes no total once both lives are over, but still moves money between years.
+  figures = each(truth, Figures { ..story.figures, life: truth.life })
+  both_over = story.figures.start + max(story.figures.life, truth.life)
+  month = max(timeline.last()?.month else 0, each(story.closed + 1, both_over)) + gap
+
+  correction = Dated { month, happening: :true_figures(figures) }
+  book = story.new_book(timeline + [correction], year_starts, each(true, false))
+  if not is_accepted(book) or not is_accepted(recorded_rightly(book)) { return }
+
+  through = calendar_month(max(month, story.closed + 1))
+  expect_right_year(journal_through(book, through), book, through)
+}
