@@ -20,6 +20,8 @@ None.
    its revision says.
 9. Merging never changes what a component's postings add up to.
 10. With merging on, a component's list of postings stays short, however many months are closed.
+11. After a correction or a late sale, this year's profit and retained earnings stand as if the book
+    had been right from the first, but for immaterial amounts.
 
 ## Other rules
 - A policy holds a materiality threshold, a rule for supplier credits and, if it likes, the month
@@ -82,10 +84,14 @@ None.
   with a cost before its catch-up, and the charge last. An entry's debits come before its credits.
 - A replacement's cost is an entry of the replacement, for the removal that brings it in. It's the
   first of that month's, and is the cost as first recorded.
-- A material catch-up's earlier part is what was due before this financial year, as known at that
-  catch-up, less what's been charged for that time. If that's material too, it goes to retained
-  earnings, and the rest to expense. So does a material gain, loss or adjustment go there, if the
-  removal is dated before this year. Without `year_starts`, nothing does.
+- A material catch-up has an earlier part. So has a correction, a credit that's an error or a late
+  removal that materially changes what was due before this financial year, even if its catch-up is
+  immaterial or nil. Each event's change is weighed by itself, and a change of 0 is never material.
+- The earlier part is what was due before this year, as known at that catch-up, less what's been
+  charged for that time. If that's material too, it goes to retained earnings, and expense takes
+  the rest. Without `year_starts`, nothing goes to retained earnings.
+- A material gain, loss or adjustment goes to retained earnings if the removal is dated before this
+  year.
 - A credit for the future has its own entries in this year. What it takes back counts for the year
   that it's booked in, when a later catch-up works out what was due.
 - A credit for the future that's booked before a late removal lowers the cost that's written off. The

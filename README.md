@@ -88,12 +88,18 @@ line has an `account`, and a positive `debit` or `credit`. A negative amount swa
 | `catch_up` or `charge` | `expense` | `accumulated_depreciation` |
 | `disposal`, or its later adjustment | `accumulated_depreciation`, proceeds to `clearing`, and a loss to `gain_or_loss` | `cost` |
 
-With `year_starts`, `retained_earnings` takes what belongs to earlier years. That's a material
-catch-up's part for those years, if that's material too, and a material gain, loss or adjustment
-whose removal is dated in them. A credit for the future has its own entries in this year. If it's
-booked before a late removal, it lowers the cost that's written off, and the gain or loss isn't split.
+With `year_starts`, `retained_earnings` takes what belongs to earlier years, if that's material.
 
-If a catch-up needs that part, and the component started before this year but all its postings count
+A catch-up has a part for those years if it's material itself, or if its correction, credit or late
+removal materially changes what was due in them. Expense takes the rest. So **an error that the
+revision calls immaterial can still move money between years in the journal.** Its `catch_up` entry
+moves accumulated depreciation only by what the revision says, which may be nothing.
+
+A material gain, loss or adjustment belongs to earlier years if its removal is dated in them. A credit
+for the future has its own entries in this year. If it's booked before a late removal, it lowers the
+cost that's written off, and the gain or loss isn't split.
+
+If a catch-up needs an earlier part, and the component started before this year but all its postings count
 for this year, the close is refused. Split the total, or post 0 for an earlier year if nothing was
 charged then.
 

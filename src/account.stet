@@ -138,7 +138,8 @@ pub fn Account.review_postings(edit self, policy: Policy) {
 
   due = @history.replay(@now)
   if @history.late_removal is some(event) {
-    @settle(:event(event.id), :late_removal, due, policy)
+    was = @history.without_late_removal().earlier_years(@now)
+    @settle(:event(event.id), :late_removal, due, policy, was)
   } else if due != @position {
     @settle(:posted_charges, :error, due, policy)
   }
@@ -201,12 +202,13 @@ fn Account.apply(edit self, event: Event, policy: Policy) {
 
   cause = Cause.event(event.id)
   before = @position
+  was = if @history.is_rewritten_by(event) { @history.earlier_years(@now) } else { none }
   proof later_event_keeps_charges(@ledger(), event, @opened, @now)
   nature = @history.record(event, @now)
 
   // The event accounts for a stranded error before it, and for its own catch-up.
   prove @foreseen().entries_have_causes(@opened)
-  if event != @history.late_removal { @settle(cause, nature, @history.replay(@now), policy) }
+  if event != @history.late_removal { @settle(cause, nature, @history.replay(@now), policy, was) }
   prove @foreseen().entries_have_causes(@opened)  // This shortens the search.
 
   if event.change is :removal(removal) {
@@ -230,8 +232,16 @@ fn Account.clear_stranded_error(edit self, salvage: Amount, policy: Policy) {
   }
 }
 
-// Takes up the terms of `due`, and catches up with its depreciation if the policy says so.
-fn Account.settle(edit self, cause: Cause, nature: Nature, due: Position, policy: Policy) {
+// Takes up the terms of `due`, and catches up with its depreciation if the policy says so. If the
+// cause can change earlier years, `was` is how they stood without it.
+fn Account.settle(
+  edit self,
+  cause: Cause,
+  nature: Nature,
+  due: Position,
+  policy: Policy,
+  was: EarlierYears? = none,
+) {
   added_cost = due.terms.cost - @position.terms.cost
   if added_cost != 0 { @movements.push(@movement(cause, :cost(added_cost))) }
 
@@ -248,16 +258,36 @@ fn Account.settle(edit self, cause: Cause, nature: Nature, due: Position, policy
   reason = policy.judge(nature, amount, is_in_service and @position.can_finish(@now))
   @decisions.push(Decision { cause, month, treatment: reason.treatment, reason })
 
-  if reason.treatment is :corrects_history and amount != 0 {
-    entry = CatchUp { cause, month, charged, due: charged + amount, amount }
-    earlier = policy.cutoff(nature, amount, @now)
-      .map(year_start => EarlierYears { year_start, due: @history.due_before(year_start) })
-
-    proof later_catch_up_keeps_rows(@ledger(), entry)
+  // With nothing to catch up, the journal may still have to move money between the years.
+  if reason.treatment is :future_only { amount = 0 }
+  earlier = @years_to_restate(nature, amount, was, policy)
+  if amount != 0 or earlier is not none {
     @movements.push(@movement(cause, :catch_up(amount, earlier)))
+  }
+
+  if amount != 0 {
+    entry = CatchUp { cause, month, charged, due: charged + amount, amount }
+    proof later_catch_up_keeps_rows(@ledger(), entry)
     @catch_ups.push(entry)
     @position.depreciation = entry.due
   }
+}
+
+// A catch-up needs an earlier part if it's material, or if the change in earlier years is.
+fn Account.years_to_restate(
+  self,
+  nature: Nature,
+  amount: Money,
+  was: EarlierYears?,
+  policy: Policy,
+) -> EarlierYears? {
+  if nature is not :future_credit and policy.is_material_change(amount) {
+    return @history.earlier_years(@now)
+  }
+
+  before = try was
+  after = try @history.earlier_years(@now)
+  if policy.is_material_change(after.due - before.due) { after } else { none }
 }
 
 fn Account.write_off(

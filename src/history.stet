@@ -2,6 +2,7 @@
 import ./book { Estimate, Event }
 import ./calendar { Period, period_of }
 import ./money { Amount, Money }
+import ./movement { EarlierYears }
 import ./policy { Nature, Policy }
 import ./position { Position }
 import ./promises { Outlook }
@@ -70,9 +71,20 @@ pub fn History.stop(self) -> Period? {
 
 // This is asked afresh at each replay, since a corrected start moves the policy's window.
 fn History.is_error(self, step: Step) -> Bool {
-  step.change is :credit(_, dated)
-    and @policy.is_credit_an_error(dated - period_of(@original.start))
+  step.change is :credit(_, dated) and @is_credit_an_error(dated)
 }
+
+fn History.is_credit_an_error(self, dated: Period) -> Bool {
+  @policy.is_credit_an_error(dated - period_of(@original.start))
+}
+
+// Whether an event is an error. Of the others, only a late removal can change earlier years.
+pub fn History.is_rewritten_by(self, event: Event) -> Bool {
+  event.change is :correction(_)
+    or (event.change is :supplier_credit(_) and @is_credit_an_error(period_of(event.month)))
+}
+
+pub fn History.without_late_removal(self) -> History { History { ..self, late_removal: none } }
 
 // Adds an event that's booked in the period `booked`, and says what kind of change it is. An error
 // rewrites the history from its beginning, even one that turns out to be immaterial. That way it's
@@ -104,10 +116,8 @@ pub fn History.record(edit self, event: Event, booked: Period) -> Nature {
       :error
     }
     :supplier_credit(credit) => {
-      step = Step { from: booked, change: :credit(credit.amount, dated) }
-      is_error = @is_error(step)
-      @steps.push(step)
-      if is_error { :error } else { :future_credit }
+      @steps.push(Step { from: booked, change: :credit(credit.amount, dated) })
+      if @is_credit_an_error(dated) { :error } else { :future_credit }
     }
     :removal(_) => {
       if @removed is not none { fail Problem.already_removed }
@@ -140,10 +150,12 @@ pub fn History.replay(self, until: Period) -> Position {
   position
 }
 
-// The depreciation that's due for the periods before `until`. What a credit for the future takes
-// back counts for the period that it's booked in, so the later ones are left out.
-pub fn History.due_before(self, until: Period) -> Money {
-  @replay_steps(@steps.count(step => step.from < until), until).depreciation
+// The years before the one that has `now`, if the policy has years. A credit for the future counts
+// for the period that it's booked in, and so does what it takes back, so this year's are left out.
+pub fn History.earlier_years(self, now: Period) -> EarlierYears? {
+  year_start = try @policy.year_start(now)
+  position = @replay_steps(@steps.count(step => step.from < year_start), year_start)
+  EarlierYears { year_start, due: position.depreciation }
 }
 
 // Replays the first `count` steps. A credit that's an error counts wherever it comes.

@@ -16,12 +16,12 @@ pub spec fn Movement.adds_up(self) -> Bool {
 }
 
 pub type Effect =
-  | cost(Money)  // A negative amount lowers the cost.
-  | catch_up(amount: Money, earlier: EarlierYears?)
+  | cost(Money)                                      // A negative amount lowers the cost.
+  | catch_up(amount: Money, earlier: EarlierYears?)  // It has `earlier` if it needs that part.
   | disposal(entry: Disposal, is_for_earlier_years: Bool)
   | charge(Amount)
 
-// What was due before this year, as known at a catch-up that needs an earlier part.
+// What was due before this year, as known at some moment.
 pub data EarlierYears { year_start: Period, due: Money }
 
 // The figures that a movement can change. Only claims use these.

@@ -49,13 +49,18 @@ pub fn Policy.is_credit_an_error(self, age: Int) -> Bool {
 
 pub fn Policy.is_material(self, amount: Money) -> Bool { amount.abs() >= @materiality }
 
+// Nil is no change, even under a materiality of 0.
+pub fn Policy.is_material_change(self, amount: Money) -> Bool {
+  amount != 0 and @is_material(amount)
+}
+
 // The first period of the financial year that has `period`. The calendar's first year may be short.
 pub fn Policy.year_start(self, period: Period) -> Period? {
   month = try @year_starts
   max(period - (period + 13 - month) % 12, 0)
 }
 
-// The start of this year, if a catch-up or a gain that's booked `now` may belong before it.
+// The start of this year, if a gain that's booked `now` may belong before it.
 pub fn Policy.cutoff(self, nature: Nature, amount: Money, now: Period) -> Period? {
   if nature is :future_credit or not @is_material(amount) { return none }
   @year_start(now)
