@@ -4,7 +4,7 @@ import time
 import ./book { Posting }
 import ./closing
 import ./depreciation
-import ./journal { Kind, LedgerAccount }
+import ./journal { Entry, Kind, LedgerAccount }
 import ./money { Money }
 import ./refusal { Refusal }
 import ./stories { Dated, Early, Layout, Months, Story, calendar_month }
@@ -77,7 +77,10 @@ fn sold_in(known: [Dated]) -> Int? {
   known.first_where(dated => dated.happening is :sale(_))?.month
 }
 
-fn booked_in(story: Story, dated: Dated) -> Int { max(dated.month, story.closed + 1) }
+// The month of the sale, if that's been reported by `now`.
+fn stop_in(story: Story, timeline: [Dated], now: Int) -> Int? {
+  sold_in(timeline.filter(dated => story.booked_in(dated) <= now))
+}
 
 // Where the component should stand in the month `now`, before its charge. No month from `stop` on
 // is charged, even if the sale isn't among the known events yet.
@@ -89,7 +92,7 @@ fn ideal(story: Story, known: [Dated], now: Int, stop: Int?) -> State {
 
   for month in 0..=now {
     for at, dated in known {
-      if booked_in(story, dated) != month or is_error(story, known, at) { continue }
+      if story.booked_in(dated) != month or is_error(story, known, at) { continue }
       match dated.happening {
         :new_life(life) => state.life = life
         :new_salvage(salvage) => state.salvage = salvage
@@ -112,7 +115,7 @@ fn ideal(story: Story, known: [Dated], now: Int, stop: Int?) -> State {
 // Whether the last of the events can follow the others.
 fn makes_sense(story: Story, known: [Dated]) -> Bool {
   last = known.last() else return story.figures.salvage <= story.figures.cost
-  state = ideal(story, known, booked_in(story, last), sold_in(known))
+  state = ideal(story, known, story.booked_in(last), sold_in(known))
   is_sold = sold_in(known[..known.size - 1]) is not none
   if sold_in(known) is some(month) and month < state.start { return false }
   corrected = first_recorded(story, known)
@@ -124,15 +127,25 @@ fn makes_sense(story: Story, known: [Dated]) -> Bool {
 }
 
 // Brings in the latest figures, and returns the catch-up.
-fn State.revise(edit self, story: Story, known: [Dated], now: Int, stop: Int?) -> Int {
+fn State.revise(
+  edit self,
+  story: Story,
+  known: [Dated],
+  now: Int,
+  stop: Int?,
+  source: Source,
+) -> Int {
   due = ideal(story, known, now, stop)
-  is_an_error = known.is_empty() or is_error(story, known, known.size - 1)
+  is_an_error = source is :review or is_error(story, known, known.size - 1)
   self = State { ..due, charged: @charged }
-  if known.last()?.happening is some(:new_life(_) | :new_salvage(_) | :new_method(_)) { return 0 }
+  if source is :last_event
+      and known[known.size - 1].happening is :new_life(_) | :new_salvage(_) | :new_method(_) {
+    return 0
+  }
 
   before = @charged
   is_material = (due.charged - before).abs() >= story.materiality
-  is_gone = sold_in(known) is not none or (stop is some(month) and month <= story.closed)
+  is_gone = sold_in(known) is not none or (stop is some(month) and month < now)
   has_future = not is_gone and now < @start + @life and @cost - before >= @salvage
   if has_future and not (is_an_error and is_material) { return 0 }
 
@@ -144,14 +157,17 @@ fn State.revise(edit self, story: Story, known: [Dated], now: Int, stop: Int?) -
 fn bookings(story: Story, timeline: [Dated]) -> List<Booked> {
   open = story.closed + 1
   var all = List<Booked>(), state = State { ..first_recorded(story, []), charged: story.posted }
-  stop = sold_in(timeline)
-  missed = state.revise(story, [], open, stop)
-  all.push(Booked { month: open, known: 0, what: :catch_up(missed), source: :review })
-
   var is_sold = false
   for month in open..60 {
+    stop = stop_in(story, timeline, month)
+    if month == open or (not is_sold and stop is some(sold) and sold < month) {
+      known = timeline.count(dated => story.booked_in(dated) < month)
+      missed = state.revise(story, timeline[..known], month, stop, :review)
+      all.push(Booked { month, known, what: :catch_up(missed), source: :review })
+    }
+
     for at, dated in timeline {
-      if booked_in(story, dated) != month { continue }
+      if story.booked_in(dated) != month { continue }
       if dated.happening is :new_salvage(salvage) {
         due = ideal(story, timeline[..at], month, stop).charged
         if state.charged > due and state.cost - state.charged < salvage {
@@ -163,7 +179,7 @@ fn bookings(story: Story, timeline: [Dated]) -> List<Booked> {
 
       before = state
       known = at + 1
-      catch_up = state.revise(story, timeline[..known], month, stop)
+      catch_up = state.revise(story, timeline[..known], month, stop, :last_event)
       all.push(Booked { month, known, what: :cost(state.cost - before.cost) })
       all.push(Booked { month, known, what: :catch_up(catch_up) })
       if dated.happening is :sale(proceeds) {
@@ -225,6 +241,16 @@ test "the library agrees with the model" (story: Story) {
 // An entry's month and kind, and its debits by account. A credit is a negative debit.
 type Written = (Int, Kind, Map<LedgerAccount, Int>)
 
+fn as_written(entries: [Entry]) -> List<Written> {
+  entries.map(
+    entry => (
+      calendar_month(0).months_until(entry.month),
+      entry.kind,
+      Map.of(entry.lines, line => (line.account, line.amount().units)),
+    )
+  )
+}
+
 // Depreciation that's been charged, and the month that it counts for.
 data Charged { counts_for: Int, cents: Int }
 
@@ -240,7 +266,7 @@ fn year_start(month: Int, year_starts: time.Month) -> Int {
 fn due_before(story: Story, known: [Dated], month: Int, stop: Int?) -> Int {
   var counted = List<Dated>()
   for at, dated in known {
-    if is_error(story, known, at) or booked_in(story, dated) < month { counted.push(dated) }
+    if is_error(story, known, at) or story.booked_in(dated) < month { counted.push(dated) }
   }
 
   ideal(story, counted, month, stop).charged
@@ -249,7 +275,7 @@ fn due_before(story: Story, known: [Dated], month: Int, stop: Int?) -> Int {
 // How far an error or a late sale changes what was due before the year that begins in `this_year`.
 fn change_before(story: Story, timeline: [Dated], booked: Booked, this_year: Int) -> Int {
   known = timeline[..booked.known]
-  stop = sold_in(timeline)
+  stop = stop_in(story, timeline, booked.month)
   was_due = match booked.source {
     :review => due_before(story, known, this_year, none)
     :last_event if is_error(story, known, known.size - 1) => {
@@ -295,7 +321,7 @@ fn expected_journal(
             return none
           }
 
-          earlier = due_before(story, known, this_year, sold_in(timeline))
+          earlier = due_before(story, known, this_year, stop_in(story, timeline, booked.month))
             - charged.filter(each => each.counts_for < this_year).sum(each => each.cents)
           if earlier.abs() < story.materiality { earlier = 0 }
         }
@@ -369,13 +395,29 @@ test "the journal agrees with the model" (
     return
   }
 
-  expect expected == closing.close(book, calendar_month(through)).journal.entries.map(
-    entry => (
-      first.months_until(entry.month),
-      entry.kind,
-      Map.of(entry.lines, line => (line.account, line.amount().units)),
-    )
-  )
+  expect expected == as_written(closing.close(book, calendar_month(through)).journal.entries)
+}
+
+test "the journal agrees with the model when events are reported late" (
+  told: Story,
+  delays: List<Early>,
+  year_starts: time.Month,
+  merge_postings: Bool,
+) {
+  story = Story { ..told, posted: 0, materiality: told.materiality / each(1, 100) }
+  if not makes_sense(story, []) { return }
+
+  var timeline = List<Dated>()
+  for dated in story.late_timeline(delays) {
+    if makes_sense(story, timeline + [dated]) { timeline.push(dated) }
+  }
+
+  var book = story.book(timeline)
+  book.assets[0].components[0].posted = []
+  book.policy.year_starts = year_starts
+  book.policy.merge_postings = merge_postings
+  expect expected_journal(story, timeline, [], year_starts, 59)
+    == as_written(story.close_as_reported(book, timeline, 59))
 }
 
 // Merging

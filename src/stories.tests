@@ -4,7 +4,9 @@ import time { YearMonth }
 import ./book {
   Asset, Book, Change, Component, Correction, Credit, Estimate, Event, Posting, Removal,
 }
+import ./closing
 import ./helpers { is_accepted }
+import ./journal { Entry }
 import ./money { Money }
 import ./policy { CreditRule, Policy }
 import ./terms { Method, Terms }
@@ -37,7 +39,7 @@ pub data Story {
   happenings: List<(Gap, Happening)>,  // Each comes some months after the one before.
 }
 
-pub data Dated { month: Int, happening: Happening }
+pub data Dated { month: Int, happening: Happening, delay: Early = 0 }  // It's reported that late.
 
 pub fn Story.timeline(self) -> List<Dated> {
   var timeline = List<Dated>(), month = 0
@@ -47,6 +49,32 @@ pub fn Story.timeline(self) -> List<Dated> {
   }
 
   timeline
+}
+
+pub fn Story.booked_in(self, dated: Dated) -> Int { max(dated.month + dated.delay, @closed + 1) }
+
+// The timeline with its first events reported late, in the order that they're then booked.
+pub fn Story.late_timeline(self, delays: [Early]) -> List<Dated> {
+  var timeline = @timeline()
+  for at, edit dated in timeline { dated.delay = delays.get(at) else 0 }
+  timeline.sorted_by(dated => (@booked_in(dated), dated.month))
+}
+
+// Closes the timeline's book in steps. Each run is told only of the events that it's to book first.
+pub fn Story.close_as_reported(self, book: Book, timeline: [Dated], through: Int) -> List<Entry> {
+  var next = Book { ..book, events: [] }, entries = List<Entry>()
+  for at, dated in timeline {
+    last = calendar_month(@booked_in(dated) - 1)
+    if last > next.closed_through {
+      closed = closing.close(next, last)
+      entries += closed.journal.entries
+      next = closed.next_book
+    }
+
+    next.events.push(book.events[at])
+  }
+
+  entries + closing.close(next, calendar_month(through)).journal.entries
 }
 
 // Leaves out the events that are refused. The model checks that those are the right ones.
