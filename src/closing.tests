@@ -438,6 +438,42 @@ test "a component with no postings isn't refused, even after a close has given i
     == [Posting { ..posting("2027-01", 0), earlier_years: true }, posting("2027-01", 50)]
 }
 
+// Estimates that are reported late
+
+// A life of 60 months is estimated in September and booked, which leaves 7,384.60 for 48 months.
+fn after_september(when: Str, late: Estimate) -> Book {
+  longer = Change.estimate(Estimate { life_months: 60 })
+  next = closed(and_then(case(12_000, "2026-01", 24, [], "2025-12"), "2026-09", longer), "2026-12")
+  and_then(next, when, :estimate(late))
+}
+
+fn january_charge(amount: Str) -> List<Text> {
+  ["2027-01 roof charge: expense {amount}, accumulated_depreciation -{amount}"]
+}
+
+test "an old estimate that's reported late gives only the figures that no newer one does" {
+  expect entries(after_september("2026-03", Estimate { life_months: 12 }), "2027-01")
+    == january_charge("153.85")
+  expect entries(after_september("2026-03", Estimate { life_months: 12, salvage: 1000 }), "2027-01")
+    == january_charge("133.01")
+}
+
+test "of two estimates with the same date, the one that's booked last stands" {
+  expect entries(after_september("2026-09", Estimate { life_months: 36 }), "2027-01")
+    == january_charge("307.69")
+}
+
+test "what an old estimate overcharged is a difference in the postings" {
+  var book = after_september("2026-03", Estimate { life_months: 12 })
+  book.closed_through = month("2027-01")
+  book.events[1].booked_in = month("2027-01")
+  book.assets[0].components[0].posted.push(posting("2027-01", 7384.60))
+  expect entries(book, "2027-02") == [
+    "2027-02 roof catch_up: accumulated_depreciation 7230.75, expense -7230.75",
+    "2027-02 roof charge: expense 153.85, accumulated_depreciation -153.85",
+  ]
+}
+
 // Merged postings
 
 fn merging(take book: Book) -> Book {

@@ -520,6 +520,21 @@ test "a booked estimate explains the postings, and a later correction respects i
   expect catch_ups(roof(and_then(book, "2026-07", true_cost(2400)))) == [450]
 }
 
+test "a salvage value that a newer one overrides gets its decision, and does nothing else" {
+  // Either would strand the small overcharge if it stood, and the second is above the cost.
+  book = booked(depot(posted: postings(6, 105)), "2026-06", new_salvage(0))
+  reworked = roof(and_then(book, "2026-05", new_salvage(each(900, 5000))))
+  expect reasons(reworked) == [:immaterial_error, :changed_estimate]
+  expect reworked.catch_ups.is_empty() and charges(reworked) == [95; 6]
+}
+
+test "an old method that's reported late doesn't override a newer one" {
+  book = booked(depot(), "2026-06", :estimate(Estimate { method: :straight_line }))
+  late = Change.estimate(Estimate { method: :double_declining, life_months: 18 })
+  reworked = roof(and_then(book, "2026-05", late))
+  expect reworked.terms.method == :straight_line and charges(reworked) == [50; 12]
+}
+
 test "once the life is over, a small error is caught up only as far as the salvage value" {
   book = Book { ..depot(posted: postings(6, 95)), closed_through: month("2026-12") }
   reworked = roof(booked(book, "2026-07", new_salvage(610)))
