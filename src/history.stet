@@ -116,8 +116,10 @@ pub fn History.record(edit self, event: Event, booked: Period) -> Nature {
       :error
     }
     :supplier_credit(credit) => {
-      @steps.push(Step { from: booked, change: :credit(credit.amount, dated) })
-      if @is_credit_an_error(dated) { :error } else { :future_credit }
+      step = Step { from: booked, change: :credit(credit.amount, dated) }
+      is_error = @is_error(step)
+      @steps.push(step)
+      if is_error { :error } else { :future_credit }
     }
     :removal(_) => {
       if @removed is not none { fail Problem.already_removed }
