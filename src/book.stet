@@ -87,6 +87,9 @@ pub data Estimate { life_months: Life? = none, salvage: Amount? = none, method: 
   where life_months is not none or salvage is not none or method is not none,
     "must change something"
 
+// The figures that an estimate can give. Only claims use these.
+pub type Estimable = life_months | salvage | method
+
 pub fn Estimate.applied_to(self, terms: Terms) -> Terms {
   Terms {
     ..terms,
@@ -157,6 +160,15 @@ pub spec fn Event.is_about(self, asset: Str, component: Str) -> Bool {
 
 pub spec fn Event.brings_in(self, asset: Str, component: Component) -> Bool {
   @asset == asset and @change is :removal(removal) and removal.replacement == component
+}
+
+pub spec fn Event.estimates(self, figure: Estimable) -> Bool {
+  :estimate(estimate) = @change else return false
+  match figure {
+    :life_months => estimate.life_months is not none
+    :salvage => estimate.salvage is not none
+    :method => estimate.method is not none
+  }
 }
 
 pub spec fn Event.estimates_salvage(self) -> Bool {

@@ -73,6 +73,16 @@ fn is_error(story: Story, known: [Dated], at: Int) -> Bool {
   }
 }
 
+// Whether it's an estimate, and a later-dated one of the same figure was booked before it.
+fn is_overridden(known: [Dated], at: Int) -> Bool {
+  known[..at].any(
+    other => other.month > known[at].month
+      and (other.happening, known[at].happening) is (:new_life(_), :new_life(_))
+        | (:new_salvage(_), :new_salvage(_))
+        | (:new_method(_), :new_method(_))
+  )
+}
+
 fn sold_in(known: [Dated]) -> Int? {
   known.first_where(dated => dated.happening is :sale(_))?.month
 }
@@ -93,6 +103,7 @@ fn ideal(story: Story, known: [Dated], now: Int, stop: Int?) -> State {
   for month in 0..=now {
     for at, dated in known {
       if story.booked_in(dated) != month or is_error(story, known, at) { continue }
+      if is_overridden(known, at) { continue }
       match dated.happening {
         :new_life(life) => state.life = life
         :new_salvage(salvage) => state.salvage = salvage
@@ -168,7 +179,7 @@ fn bookings(story: Story, timeline: [Dated]) -> List<Booked> {
 
     for at, dated in timeline {
       if story.booked_in(dated) != month { continue }
-      if dated.happening is :new_salvage(salvage) {
+      if dated.happening is :new_salvage(salvage) and not is_overridden(timeline, at) {
         due = ideal(story, timeline[..at], month, stop).charged
         if state.charged > due and state.cost - state.charged < salvage {
           what = What.catch_up(due - state.charged)

@@ -1,6 +1,6 @@
 // What `revise` promises of each component, in terms of the book that it was given. Only claims use
 // these. In each, `events` are the component's own, in the order that they're booked.
-import ./book { Component, Estimate, Event }
+import ./book { Component, Estimable, Estimate, Event }
 import ./calendar { Period, period_count, period_of }
 import ./money { Amount, Money }
 import ./movement { Movement, moved }
@@ -227,13 +227,52 @@ pub spec fn credits(events: [Event]) -> Money {
   })
 }
 
-// The latest estimate of each figure that has one.
+// The estimate that stands for each figure that has one. That's the latest-dated one that gives it,
+// or of several with that date, the one that's booked last.
 pub spec data Outlook { life_months: Life? = none, salvage: Amount? = none, method: Method? = none }
 
 pub spec fn outlook(events: [Event]) -> Outlook {
   last = events.last() else return Outlook {}
-  before = outlook(events[..events.size - 1])
-  if last.change is :estimate(estimate) { before.updated(estimate) } else { before }
+  others = events[..events.size - 1]
+  before = outlook(others)
+  :estimate(estimate) = last.change else return before
+
+  after = before.updated(estimate)
+  dated = period_of(last.month)
+  Outlook {
+    life_months: if is_outdated(others, :life_months, dated) {
+      before.life_months
+    } else {
+      after.life_months
+    },
+    salvage: if is_outdated(others, :salvage, dated) { before.salvage } else { after.salvage },
+    method: if is_outdated(others, :method, dated) { before.method } else { after.method },
+  }
+}
+
+// Whether one of the events estimates the figure, and is later than `dated`.
+pub spec fn is_outdated(events: [Event], figure: Estimable, dated: Int) -> Bool {
+  events.any(event => event.estimates(figure) and period_of(event.month) > dated)
+}
+
+// In whatever order they're booked, no estimate overrides a figure from a later-dated one.
+pub proof fn latest_estimate_stands(events: [Event], figure: Estimable) {
+  require events.any(event => event.estimates(figure))
+  claim any event in events {
+    outlook(events).takes(figure, event) and not is_outdated(events, figure, period_of(event.month))
+  }
+
+  others = events[..events.size - 1]
+  if others.any(event => event.estimates(figure)) { latest_estimate_stands(others, figure) }
+}
+
+spec fn Outlook.takes(self, figure: Estimable, event: Event) -> Bool {
+  :estimate(estimate) = event.change else return false
+  event.estimates(figure) and match figure {
+    :life_months => @life_months == estimate.life_months
+    :salvage => @salvage == estimate.salvage
+    :method => @method == estimate.method
+  }
 }
 
 pub spec fn Outlook.updated(self, estimate: Estimate) -> Outlook {
