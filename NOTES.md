@@ -22,6 +22,7 @@ None.
 10. With merging on, a component's list of postings stays short, however many months are closed.
 11. After a correction or a late sale, this year's profit and retained earnings stand as if the book
     had been right from the first, but for immaterial amounts.
+12. An estimate never overrides a figure from a later-dated one.
 
 ## Other rules
 - A policy holds a materiality threshold, a rule for supplier credits and, if it likes, the month
@@ -51,6 +52,11 @@ None.
   the open month, and one that's dated later is booked then, as a forecast.
 - Events go by the month that they're booked in, then by their own month, then by their place in the
   list. A replacement can have events only after the removal that brings it in.
+- For each of life, salvage value and method, the latest-dated estimate that's been booked stands. Of
+  those with one date, it's the one that's booked last. A figure that's already outdated when it's
+  booked has no effect, and isn't checked, though its estimate still gets a decision. What a book was
+  charged by such a figure is a difference in its postings.
+- Corrections go by the order that they're booked in, whatever their dates.
 - If a new life is already over, what's left is charged in the event's month.
 - What was due is worked out with corrected terms, but with each estimate only from the month that it
   was booked in. A correction doesn't override a later estimate or undo a credit.

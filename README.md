@@ -70,6 +70,9 @@ Months are written `2027-01`. Amounts are exact to the cent, and go up to 10^15.
 | `supplier_credit` | `amount` | Lowers the cost, as an error or for the future, by the policy. |
 | `removal` | `proceeds` (0 if left out), and an optional `replacement` component | Stops the charges, and gives a gain or a loss. |
 
+For each of life, salvage value and method, the latest-dated estimate that gives it stands, whichever
+was booked first. So an old estimate that's reported late only changes the figures that no newer one gave.
+
 Posted charges are always checked against those that were due, and a difference is an error too.
 
 An error's catch-up may pass a later salvage estimate, since those months were due under the old

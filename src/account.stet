@@ -196,7 +196,7 @@ fn Account.apply(edit self, event: Event, policy: Policy) {
         == removal.proceeds - @position.terms.cost + @position.depreciation
   }
 
-  if event.change is :estimate(estimate) and estimate.salvage is some(salvage) {
+  if @history.standing_figures(event)?.salvage is some(salvage) {
     @clear_stranded_error(salvage, policy)
   }
 

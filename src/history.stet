@@ -1,5 +1,5 @@
 // A component's past as it should have been, whatever was posted.
-import ./book { Estimate, Event }
+import ./book { Estimable, Estimate, Event }
 import ./calendar { Period, period_of }
 import ./money { Amount, Money }
 import ./movement { EarlierYears }
@@ -12,7 +12,8 @@ import ./terms { Terms }
 pub type History {
   policy: Policy,
   original: Terms,
-  steps: List<Step> = [],                // In order of time.
+  steps: List<Step> = [],  // In order of time.
+  estimated: EstimateDates = EstimateDates {},
   pub readonly removed: Period? = none,  // The first period that isn't charged, after a removal.
   pub readonly late_removal: Event?,     // A new removal in a closed month, which is known ahead.
   pub readonly first: ProofOnly<Terms>,
@@ -22,6 +23,10 @@ pub type History {
   claim @original.make_sense()
   claim credited(@steps) == promises.credits(@events)
   claim outlook(@steps) == promises.outlook(@events)
+  claim every figure: Estimable, dated: Period {
+    (dated < @estimated.of(figure)) == promises.is_outdated(@events, figure, dated)
+  }
+  claim if @estimated.salvage > 0 { @estimates_salvage() }
   claim (@removed is not none) == @events.any(event => event.change is :removal(_))
   claim every event in @events {
     if event.change is :removal(_) { @removed == period_of(event.month) }
@@ -30,6 +35,23 @@ pub type History {
 // A change that holds from one period on, unless it's a credit that counts as an error.
 type Step { from: Period, change: StepChange }
 type StepChange = estimate(Estimate) | credit(amount: Amount, dated: Period)
+
+// The date of the estimate that stands for each figure. With none, it's the calendar's first month.
+data EstimateDates { life_months: Period = 0, salvage: Period = 0, method: Period = 0 }
+
+spec fn EstimateDates.of(self, figure: Estimable) -> Period {
+  match figure {
+    :life_months => @life_months
+    :salvage => @salvage
+    :method => @method
+  }
+}
+
+fn EstimateDates.note(edit self, estimate: Estimate, dated: Period) {
+  if estimate.life_months is not none { @life_months = dated }
+  if estimate.salvage is not none { @salvage = dated }
+  if estimate.method is not none { @method = dated }
+}
 
 pub spec fn History.estimates_salvage(self) -> Bool {
   @steps.any(step => step.change is :estimate(estimate) and estimate.salvage is not none)
@@ -84,6 +106,17 @@ pub fn History.is_rewritten_by(self, event: Event) -> Bool {
     or (event.change is :supplier_credit(_) and @is_credit_an_error(period_of(event.month)))
 }
 
+// If an event is an estimate, its figures that no later-dated one has given, if there are any.
+pub fn History.standing_figures(self, event: Event) -> Estimate? {
+  :estimate(estimate) = event.change else return none
+  dated = period_of(event.month)
+  life_months = if dated < @estimated.life_months { none } else { estimate.life_months }
+  salvage = if dated < @estimated.salvage { none } else { estimate.salvage }
+  method = if dated < @estimated.method { none } else { estimate.method }
+  if life_months is none and salvage is none and method is none { return none }
+  Estimate { life_months, salvage, method }
+}
+
 pub fn History.without_late_removal(self) -> History { History { ..self, late_removal: none } }
 
 // Adds an event that's booked in the period `booked`, and says what kind of change it is. An error
@@ -103,9 +136,13 @@ pub fn History.record(edit self, event: Event, booked: Period) -> Nature {
 
   dated = period_of(event.month)
   nature: Nature = match event.change {
-    :estimate(estimate) => {
+    :estimate(_) => {
       if @removed is not none { fail Problem.already_removed }
-      @steps.push(Step { from: booked, change: :estimate(estimate) })
+      if @standing_figures(event) is some(estimate) {
+        @steps.push(Step { from: booked, change: :estimate(estimate) })
+        @estimated.note(estimate, dated)
+      }
+
       :estimate
     }
     :correction(correction) => {
