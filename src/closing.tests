@@ -378,6 +378,56 @@ test "an adjustment is weighed by itself, in the year of its own month" {
   expect not is_retained(and_then(sold, "2028-01", true_cost(12_198)), "2028-01")
 }
 
+// Sold in October for 5,000, with a credit in February and the true life found in March.
+fn corrected_after_sale(life: Life, posted: Amount, credited: Amount, truth: Life) -> Book {
+  book = case(12_000, "2025-01", life, [posting("2026-09", posted)], "2026-09")
+  sold = and_then(and_then(book, "2026-10", sale(5000)), "2027-02", credit(credited))
+  and_then(sold, "2027-03", true_life(truth))
+}
+
+test "a correction after last year's sale counts this year's credit once" {
+  expect entries(corrected_after_sale(60, 4200, 1000, 12), "2027-03") == [
+    "2026-10 roof disposal for E1: "
+      + "accumulated_depreciation 4200, clearing 5000, gain_or_loss 2800, cost -12000",
+    "2027-02 roof cost for E2: clearing 1000, cost -1000",
+    "2027-02 roof disposal for E2: cost 1000, gain_or_loss -1000",
+    "2027-03 roof catch_up for E3: "
+      + "retained_earnings 7800, expense -1000, accumulated_depreciation -6800",
+    "2027-03 roof disposal for E3: "
+      + "accumulated_depreciation 6800, gain_or_loss 1000, retained_earnings -7800",
+  ]
+
+  expect entries(corrected_after_sale(12, 12_000, 1000, 60), "2027-03").last_items(2) == [
+    "2027-03 roof catch_up for E3: "
+      + "expense 1000, accumulated_depreciation 6800, retained_earnings -7800",
+    "2027-03 roof disposal for E3: "
+      + "retained_earnings 7800, accumulated_depreciation -6800, gain_or_loss -1000",
+  ]
+}
+
+test "a gain moves between years, though the revision has no adjustment" {
+  book = corrected_after_sale(60, 4200, 7800, 12)
+  reworked = depreciation.revise(book).components[0]
+  expect reworked.catch_ups.is_empty() and reworked.disposals.size == 2
+  expect entries(book, "2027-03")[3..] == [
+    "2027-03 roof catch_up for E3: retained_earnings 7800, expense -7800",
+    "2027-03 roof disposal for E3: gain_or_loss 7800, retained_earnings -7800",
+  ]
+}
+
+test "this year's credit leaves this year's profit if a corrected start makes it an error" {
+  var book = case(12_000, "2026-01", 24, [posting("2026-09", 4500)], "2026-09")
+  book.policy.supplier_credits = :correct_within_months(13)
+  book = and_then(and_then(book, "2026-10", sale(5000)), "2027-02", credit(1200))
+  true_start = Change.correction(Correction { start: month("2026-02") })
+  expect entries(and_then(book, "2027-03", true_start), "2027-03")[2..] == [
+    "2027-02 roof disposal for E2: cost 1200, gain_or_loss -1200",
+    "2027-03 roof catch_up for E3: accumulated_depreciation 900, retained_earnings -900",
+    "2027-03 roof disposal for E3: "
+      + "gain_or_loss 1200, accumulated_depreciation -900, retained_earnings -300",
+  ]
+}
+
 // Postings that may hide a total
 
 test "a close that needs an earlier part is refused if the postings don't show it" {
