@@ -196,7 +196,7 @@ fn bookings(story: Story, timeline: [Dated]) -> List<Booked> {
       if dated.happening is :sale(proceeds) {
         all.push(Booked { month, known, what: :disposal(state.cost, state.charged, proceeds) })
         is_sold = true
-      } else if is_sold and (state.cost != before.cost or catch_up != 0) {
+      } else if is_sold {
         all.push(Booked { month, known, what: :disposal(state.cost - before.cost, catch_up, 0) })
       }
     }
@@ -211,9 +211,10 @@ fn bookings(story: Story, timeline: [Dated]) -> List<Booked> {
 
 fn expected_entries(story: Story, timeline: [Dated]) -> Entries {
   var entries = Entries { charges: [], catch_ups: [], gains: [] }
-  for Booked { month, what, .. } in bookings(story, timeline) {
+  for Booked { month, known, what, .. } in bookings(story, timeline) {
     match what {
       :cost(_) | :catch_up(0) | :charge(0) => {}
+      :disposal(0, 0, 0) if timeline[known - 1].happening is not :sale(_) => {}
       :catch_up(cents) => entries.catch_ups.push((month, cents))
       :disposal(cost, charged, proceeds) => entries.gains.push((month, proceeds - cost + charged))
       :charge(cents) => entries.charges.push((month, cents))
@@ -298,6 +299,23 @@ fn change_before(story: Story, timeline: [Dated], booked: Booked, this_year: Int
   due_before(story, known, this_year, stop) - was_due
 }
 
+// How far the credits for the future that are booked from `this_year` on lower the book value of a
+// component that's been sold.
+fn gain_from_credits(story: Story, known: [Dated], this_year: Int, now: Int) -> Int {
+  var others = List<Dated>()
+  for at, dated in known {
+    if dated.happening is not :credit(_)
+        or is_error(story, known, at)
+        or story.booked_in(dated) < this_year {
+      others.push(dated)
+    }
+  }
+
+  without = ideal(story, others, now, sold_in(known))
+  with_them = ideal(story, known, now, sold_in(known))
+  (without.cost - without.charged) - (with_them.cost - with_them.charged)
+}
+
 fn Story.is_material(self, cents: Int) -> Bool { cents != 0 and cents.abs() >= @materiality }
 
 // Returns none if the close is to be refused.
@@ -350,18 +368,23 @@ fn expected_journal(
       }
       :disposal(cost, depreciation, proceeds) => {
         loss = cost - depreciation - proceeds
-        is_earlier = sold_in(timeline) is some(month)
-          and month < this_year
-          and loss.abs() >= story.materiality
-          and not stays
+        before = known[..known.size - 1]
+        var earlier = loss
+        if sold_in(before) is not none {
+          earlier += gain_from_credits(story, known, this_year, booked.month)
+            - gain_from_credits(story, before, this_year, booked.month)
+        }
 
+        is_sold_earlier = sold_in(known) is some(month) and month < this_year
+        if not is_sold_earlier or not story.is_material(earlier) { earlier = 0 }
         (
           :disposal,
           [
             (:cost, -cost),
             (:accumulated_depreciation, depreciation),
             (:clearing, proceeds),
-            (if is_earlier { :retained_earnings } else { :gain_or_loss }, loss),
+            (:retained_earnings, earlier),
+            (:gain_or_loss, loss - earlier),
           ],
         )
       }

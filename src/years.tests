@@ -6,7 +6,7 @@ import ./closing
 import ./helpers { is_accepted, recorded_rightly }
 import ./journal { Entry, LedgerAccount }
 import ./money { Money }
-import ./stories { Dated, Figures, Gap, Story, calendar_month }
+import ./stories { Cents, Dated, Figures, Gap, Months, Story, calendar_month }
 
 // A story's book with nothing posted, so that its journals have all of its depreciation. The
 // materiality is nil, or small beside the amounts.
@@ -71,5 +71,31 @@ test "after a correction, the year stands as if the book had been right from the
   if not is_accepted(book) or not is_accepted(recorded_rightly(book)) { return }
 
   through = calendar_month(max(month, story.closed + 1))
+  expect_right_year(journal_through(book, through), book, through)
+}
+
+// A story's events, followed by a sale if it has none, and then by a credit.
+fn Story.sold_and_credited(self, months: Months, credit: Cents) -> List<Dated> {
+  told = @timeline()
+  sale = Dated { month: max(told.last()?.month else 0, @figures.start), happening: :sale(0) }
+  @accepted(told + [sale, Dated { month: sale.month + months, happening: :credit(credit) }])
+}
+
+test "after a correction that follows a sale and a credit, the year stands as in a right book" (
+  story: Story,
+  months: Months,
+  credit: Cents,
+  truth: Figures,
+  gap: Gap,
+  year_starts: time.Month,
+) {
+  timeline = story.sold_and_credited(months, credit)
+  month = max(timeline.last()?.month else 0, story.closed + 1) + gap
+  figures = each(truth, Figures { ..story.figures, life: truth.life })
+  correction = Dated { month, happening: :true_figures(figures) }
+  book = story.new_book(timeline + [correction], year_starts, each(true, false))
+  if not is_accepted(book) or not is_accepted(recorded_rightly(book)) { return }
+
+  through = calendar_month(month)
   expect_right_year(journal_through(book, through), book, through)
 }
