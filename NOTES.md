@@ -96,8 +96,9 @@ None.
 - The earlier part is what was due before this year, as known at that catch-up, less what's been
   charged for that time. If that's material too, it goes to retained earnings, and expense takes
   the rest. Without `year_starts`, nothing goes to retained earnings.
-- A material gain, loss or adjustment goes to retained earnings if the removal is dated before this
-  year.
+- A material gain or loss goes to retained earnings if the removal is dated before this year. So does
+  an adjustment, but for the part that comes from this year's credits for the future. A correction can
+  change that part, so the journal may have a disposal where the revision has none.
 - A credit for the future has its own entries in this year. What it takes back counts for the year
   that it's booked in, when a later catch-up works out what was due.
 - A credit for the future that's booked before a late removal lowers the cost that's written off. The

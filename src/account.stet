@@ -212,14 +212,9 @@ fn Account.apply(edit self, event: Event, policy: Policy) {
   prove @foreseen().entries_have_causes(@opened)  // This shortens the search.
 
   if event.change is :removal(removal) {
-    @write_off(
-      cause, nature, @position.terms.cost, @position.depreciation, removal.proceeds, policy,
-    )
+    @write_off(cause, removal.proceeds, policy)
   } else if @history.removed is not none {
-    // The book value is already written off, so a change in it changes the gain.
-    cost = @position.terms.cost - before.terms.cost
-    depreciation = @position.depreciation - before.depreciation
-    if cost != 0 or depreciation != 0 { @write_off(cause, nature, cost, depreciation, 0, policy) }
+    @adjust_gain(cause, before, was, policy)
   }
 }
 
@@ -290,23 +285,52 @@ fn Account.years_to_restate(
   if policy.is_material_change(after.due - before.due) { after } else { none }
 }
 
-fn Account.write_off(
-  edit self,
-  cause: Cause,
-  nature: Nature,
-  cost: Money,
-  depreciation: Money,
-  proceeds: Amount,
-  policy: Policy,
-) {
-  gain = proceeds - (cost - depreciation)
-  entry = Disposal { cause, month: month_of(@now), cost, depreciation, proceeds, gain }
-  is_for_earlier_years = policy.cutoff(nature, gain, @now) is some(year_start)
+fn Account.write_off(edit self, cause: Cause, proceeds: Amount, policy: Policy) {
+  entry = @disposal(cause, @position.terms.cost, @position.depreciation, proceeds)
+  is_for_earlier_years = policy.cutoff(:removal, entry.gain, @now) is some(year_start)
     and @history.removed is some(removed)
     and removed < year_start
 
-  @movements.push(@movement(cause, :disposal(entry, is_for_earlier_years)))
+  retained = if is_for_earlier_years { entry.gain } else { 0 }
+  @movements.push(@movement(cause, :disposal(entry, retained)))
   @disposals.push(entry)
+}
+
+// The book value is already written off, so a change in it changes the gain. Even with no change,
+// an error can move some of the gain between years.
+fn Account.adjust_gain(
+  edit self,
+  cause: Cause,
+  before: Position,
+  was: EarlierYears?,
+  policy: Policy,
+) {
+  cost = @position.terms.cost - before.terms.cost
+  depreciation = @position.depreciation - before.depreciation
+  entry = @disposal(cause, cost, depreciation, 0)
+  retained = if was is some(earlier) { @retained_gain(earlier.book_value, policy) } else { 0 }
+  @movements.push(@movement(cause, :disposal(entry, retained)))
+  if cost != 0 or depreciation != 0 { @disposals.push(entry) }
+}
+
+fn Account.disposal(
+  self,
+  cause: Cause,
+  cost: Money,
+  depreciation: Money,
+  proceeds: Amount,
+) -> Disposal {
+  gain = proceeds - (cost - depreciation)
+  Disposal { cause, month: month_of(@now), cost, depreciation, proceeds, gain }
+}
+
+// What goes to retained earnings, if the removal is dated before this year. That's the gain of
+// `amount` over the book value as the year began, so it leaves out this year's credits.
+fn Account.retained_gain(self, amount: Money, policy: Policy) -> Money {
+  earlier = @history.earlier_years(@now) else return 0
+  gain = amount - earlier.book_value
+  is_removed_earlier = @history.removed is some(removed) and removed < earlier.year_start
+  if is_removed_earlier and policy.is_material(gain) { gain } else { 0 }
 }
 
 fn Account.movement(self, cause: Cause, take effect: Effect) -> Movement {

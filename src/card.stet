@@ -43,10 +43,11 @@ pub fn Card.enter(edit self, movement: Movement) {
     :cost(amount) => @add_entry(movement, :cost, [(:cost, amount), (:clearing, -amount)])
     :charge(amount) => @depreciate(movement, :charge, amount, 0)
     :catch_up(amount, earlier) => @depreciate(movement, :catch_up, amount, @retained_part(earlier))
-    :disposal(disposal, is_for_earlier_years) => @add_entry(movement, :disposal, [
+    :disposal(disposal, retained) => @add_entry(movement, :disposal, [
       (:accumulated_depreciation, disposal.depreciation),
       (:clearing, disposal.proceeds),
-      (if is_for_earlier_years { :retained_earnings } else { :gain_or_loss }, -disposal.gain),
+      (:retained_earnings, -retained),
+      (:gain_or_loss, retained - disposal.gain),
       (:cost, -disposal.cost),
     ])
   }
@@ -71,7 +72,7 @@ fn Card.depreciate(
 
 // A catch-up's earlier part, or 0 if it needs none or that's immaterial.
 fn Card.retained_part(self, earlier: EarlierYears?) -> SignedAmount {
-  EarlierYears { year_start, due } = earlier else return 0
+  EarlierYears { year_start, due, .. } = earlier else return 0
   if @component.may_hide_a_total(year_start) { fail Problem.hidden_total }
 
   // Only the total of all the postings is known to fit in 64 bits.

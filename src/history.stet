@@ -194,7 +194,7 @@ pub fn History.replay(self, until: Period) -> Position {
 pub fn History.earlier_years(self, now: Period) -> EarlierYears? {
   year_start = try @policy.year_start(now)
   position = @replay_steps(@steps.count(step => step.from < year_start), year_start)
-  EarlierYears { year_start, due: position.depreciation }
+  EarlierYears { year_start, due: position.depreciation, book_value: position.book_value() }
 }
 
 // Replays the first `count` steps. A credit that's an error counts wherever it comes.

@@ -18,11 +18,11 @@ pub spec fn Movement.adds_up(self) -> Bool {
 pub type Effect =
   | cost(Money)                                      // A negative amount lowers the cost.
   | catch_up(amount: Money, earlier: EarlierYears?)  // It has `earlier` if it needs that part.
-  | disposal(entry: Disposal, is_for_earlier_years: Bool)
+  | disposal(entry: Disposal, retained: Money)       // That much of the gain is for earlier years.
   | charge(Amount)
 
-// What was due before this year, as known at some moment.
-pub data EarlierYears { year_start: Period, due: Money }
+// What was due before this year, and the book value that this left, as known at some moment.
+pub data EarlierYears { year_start: Period, due: Money, book_value: Money }
 
 // The figures that a movement can change. Only claims use these.
 pub type Figure = cost | depreciation | posted
