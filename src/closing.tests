@@ -345,12 +345,39 @@ test "last year's loss goes to retained earnings, but a credit for the future do
   ]
 }
 
-test "a credit for the future before a late removal lowers the write-off, and the loss isn't split" {
+test "a credit for the future counts for the year that it's booked in, whatever its date" {
   expect entries(and_then(sold_in("2026-10", 5000), "2026-08", credit(300)), "2027-03")[1..] == [
     "2027-03 roof cost for E2: clearing 300, cost -300",
     "2027-03 roof disposal for E1: "
-      + "accumulated_depreciation 4500, clearing 5000, retained_earnings 2200, cost -11700",
+      + "accumulated_depreciation 4500, clearing 5000, retained_earnings 2500, "
+      + "gain_or_loss -300, cost -11700",
   ]
+}
+
+// A credit of 1,000 is booked in February, and then October's sale is reported.
+fn sold_late(proceeds: Amount) -> Book {
+  book = case(12_000, "2026-01", 24, [posting("2026-12", 6000)], "2026-12")
+  and_then(closed(and_then(book, "2027-02", credit(1000)), "2027-02"), "2026-10", sale(proceeds))
+}
+
+test "a sale that's reported late leaves this year's credit in this year's profit" {
+  expect entries(sold_late(5000), "2027-03") == [
+    "2027-03 roof catch_up for E2: "
+      + "accumulated_depreciation 2409.09, retained_earnings -1500, expense -909.09",
+    "2027-03 roof disposal for E2: "
+      + "accumulated_depreciation 4500, clearing 5000, retained_earnings 2500, "
+      + "gain_or_loss -1000, cost -11000",
+  ]
+}
+
+test "the rest of a gain is weighed by itself, even when the credit cancels it" {
+  expect entries(sold_late(6500), "2027-03")[1]
+    == "2027-03 roof disposal for E2: "
+      + "accumulated_depreciation 4500, clearing 6500, retained_earnings 1000, "
+      + "gain_or_loss -1000, cost -11000"
+  expect entries(sold_late(7401), "2027-03")[1]
+    == "2027-03 roof disposal for E2: "
+      + "accumulated_depreciation 4500, clearing 7401, gain_or_loss -901, cost -11000"
 }
 
 fn is_retained(book: Book, through: Str) -> Bool {
