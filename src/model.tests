@@ -369,10 +369,9 @@ fn expected_journal(
       :disposal(cost, depreciation, proceeds) => {
         loss = cost - depreciation - proceeds
         before = known[..known.size - 1]
-        var earlier = loss
+        var earlier = loss + gain_from_credits(story, known, this_year, booked.month)
         if sold_in(before) is not none {
-          earlier += gain_from_credits(story, known, this_year, booked.month)
-            - gain_from_credits(story, before, this_year, booked.month)
+          earlier -= gain_from_credits(story, before, this_year, booked.month)
         }
 
         is_sold_earlier = sold_in(known) is some(month) and month < this_year

@@ -39,7 +39,7 @@ pub data Story {
   happenings: List<(Gap, Happening)>,  // Each comes some months after the one before.
 }
 
-pub data Dated { month: Int, happening: Happening, delay: Early = 0 }  // It's reported that late.
+pub data Dated { month: Int, happening: Happening, delay: Int = 0 }  // It's reported that late.
 
 pub fn Story.timeline(self) -> List<Dated> {
   var timeline = List<Dated>(), month = 0

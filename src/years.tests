@@ -99,3 +99,27 @@ test "after a correction that follows a sale and a credit, the year stands as in
   through = calendar_month(month)
   expect_right_year(journal_through(book, through), book, through)
 }
+
+test "after a late sale, the year stands as if the sale had been reported on time" (
+  story: Story,
+  months: Months,
+  credit: Cents,
+  delay: Months,
+  year_starts: time.Month,
+) {
+  on_time = story.sold_and_credited(months, credit)
+  sale = on_time.first_where(dated => dated.happening is :sale(_)) else return
+  late = Dated { ..sale, delay }
+  timeline = (on_time.filter(dated => dated != sale) + [late]).sorted_by(
+    dated => (story.booked_in(dated), dated.month)
+  )
+
+  is_exact = each(true, false)
+  book = story.new_book(on_time, year_starts, is_exact)
+  if not is_accepted(book) or not is_accepted(recorded_rightly(book)) { return }
+
+  through = story.booked_in(timeline[timeline.size - 1])
+  entries =
+    story.close_as_reported(story.new_book(timeline, year_starts, is_exact), timeline, through)
+  expect_right_year(entries, book, calendar_month(through))
+}
