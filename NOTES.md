@@ -96,13 +96,12 @@ None.
 - The earlier part is what was due before this year, as known at that catch-up, less what's been
   charged for that time. If that's material too, it goes to retained earnings, and expense takes
   the rest. Without `year_starts`, nothing goes to retained earnings.
-- A material gain or loss goes to retained earnings if the removal is dated before this year. So does
-  an adjustment, but for the part that comes from this year's credits for the future. A correction can
-  change that part, so the journal may have a disposal where the revision has none.
-- A credit for the future has its own entries in this year. What it takes back counts for the year
-  that it's booked in, when a later catch-up works out what was due.
-- A credit for the future that's booked before a late removal lowers the cost that's written off. The
-  gain or loss is the removal's and isn't split, so all of it can go to retained earnings.
+- A credit for the future counts for the year that it's booked in, whatever its date, and so does
+  what it takes back. If it's booked before a late removal, it lowers the cost that's written off.
+- If a removal is dated before this year, the part of a gain, loss or adjustment that comes from this
+  year's credits for the future stays in gain or loss. The rest goes to retained earnings if it's
+  material by itself, even when the two cancel. So the journal can have a disposal where the revision
+  has none.
 - A close is refused if a catch-up in its months needs an earlier part, and the component was first
   recorded as starting before this year, and has postings but none for earlier years.
 - Unless they're merged, the next book has a posting for each charge and catch-up, and a part that

@@ -98,9 +98,10 @@ removal materially changes what was due in them. Expense takes the rest. So **an
 revision calls immaterial can still move money between years in the journal.** Its `catch_up` entry
 moves accumulated depreciation only by what the revision says, which may be nothing.
 
-A material gain, loss or adjustment belongs to earlier years if its removal is dated in them. A credit
-for the future has its own entries in this year. If it's booked before a late removal, it lowers the
-cost that's written off, and the gain or loss isn't split.
+A credit for the future counts for the year that it's booked in, whatever its date. So if a removal is
+dated before this year, the part of a gain, loss or adjustment that comes from this year's such credits
+stays in `gain_or_loss`. The rest belongs to earlier years, and is weighed by itself. When a correction
+only moves money between those parts, the journal has a `disposal` though the revision has none.
 
 If a catch-up needs an earlier part, and the component started before this year but all its postings count
 for this year, the close is refused. Split the total, or post 0 for an earlier year if nothing was

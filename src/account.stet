@@ -287,12 +287,7 @@ fn Account.years_to_restate(
 
 fn Account.write_off(edit self, cause: Cause, proceeds: Amount, policy: Policy) {
   entry = @disposal(cause, @position.terms.cost, @position.depreciation, proceeds)
-  is_for_earlier_years = policy.cutoff(:removal, entry.gain, @now) is some(year_start)
-    and @history.removed is some(removed)
-    and removed < year_start
-
-  retained = if is_for_earlier_years { entry.gain } else { 0 }
-  @movements.push(@movement(cause, :disposal(entry, retained)))
+  @movements.push(@movement(cause, :disposal(entry, @retained_gain(proceeds, policy))))
   @disposals.push(entry)
 }
 

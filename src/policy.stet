@@ -60,12 +60,6 @@ pub fn Policy.year_start(self, period: Period) -> Period? {
   max(period - (period + 13 - month) % 12, 0)
 }
 
-// The start of this year, if a gain that's booked `now` may belong before it.
-pub fn Policy.cutoff(self, nature: Nature, amount: Money, now: Period) -> Period? {
-  if nature is :future_credit or not @is_material(amount) { return none }
-  @year_start(now)
-}
-
 // `misstatement` is the depreciation that's due so far, less what's been charged. `can_spread` says
 // whether the schedule could still end on the salvage value if that were left alone. It can't after
 // a removal, so there materiality doesn't come into it.
