@@ -22,6 +22,8 @@ fn true_cost(cost: Amount) -> Change { :correction(Correction { cost }) }
 
 fn true_life(life_months: Life) -> Change { :correction(Correction { life_months }) }
 
+fn true_start(start: Str) -> Change { :correction(Correction { start: month(start) }) }
+
 fn credit(amount: Amount) -> Change { :supplier_credit(Credit { amount }) }
 
 fn sale(proceeds: Amount) -> Change { :removal(Removal { proceeds }) }
@@ -446,8 +448,7 @@ test "this year's credit leaves this year's profit if a corrected start makes it
   var book = case(12_000, "2026-01", 24, [posting("2026-09", 4500)], "2026-09")
   book.policy.supplier_credits = :correct_within_months(13)
   book = and_then(and_then(book, "2026-10", sale(5000)), "2027-02", credit(1200))
-  true_start = Change.correction(Correction { start: month("2026-02") })
-  expect entries(and_then(book, "2027-03", true_start), "2027-03")[2..] == [
+  expect entries(and_then(book, "2027-03", true_start("2026-02")), "2027-03")[2..] == [
     "2027-02 roof disposal for E2: cost 1200, gain_or_loss -1200",
     "2027-03 roof catch_up for E3: accumulated_depreciation 900, retained_earnings -900",
     "2027-03 roof disposal for E3: "
@@ -491,10 +492,58 @@ test "a total is no obstacle to a forecast, a credit for the future or a later y
     == "2028-01 roof catch_up for E1: retained_earnings 12000, accumulated_depreciation -12000"
 }
 
-test "it's the start as first recorded that says whether a total may be hidden" {
+// The start is recorded as 2027-01, and its corrections were booked in March.
+fn start_was_corrected(starts: [Str], posted: List<Posting>) -> Book {
+  var book = case(12_000, "2027-01", 24, posted, "2027-06")
+  for start in starts { book = and_then(book, "2027-03", true_start(start)) }
+  for edit event in book.events { event.booked_in = event.month }
+  and_then(book, "2027-07", true_cost(14_400))
+}
+
+test "a booked correction of the start says that a total may be hidden, even if it's undone" {
+  book = each(
+    start_was_corrected(["2026-01"], [posting("2027-06", 9000)]),
+    start_was_corrected(["2026-01", "2027-01"], [posting("2027-06", 3000)]),
+  )
+
+  expect close(book, month("2027-07")) fails Refusal {
+    subject: :component("depot", "roof"),
+    problem: :hidden_total,
+  }
+}
+
+test "after a corrected start, postings that are split or have a 0 aren't refused" {
+  split = [posting("2026-12", 6000), posting("2027-06", 3000)]
+  expect entries(start_was_corrected(["2026-01"], split), "2027-07")[1]
+    == "2027-07 roof catch_up for E2: "
+      + "retained_earnings 1200, expense 600, accumulated_depreciation -1800"
+
+  zero = [posting("2026-12", 0), posting("2027-06", 9000)]
+  expect entries(start_was_corrected(["2026-01"], zero), "2027-07")[1]
+    == "2027-07 roof catch_up for E2: "
+      + "retained_earnings 7200, expense -5400, accumulated_depreciation -1800"
+}
+
+test "a start that a close corrects doesn't get the next close refused" {
+  recorded =
+    with_materiality(case(12_000, "2027-01", 120, [posting("2027-02", 200)], "2027-02"), 200)
+  var book =
+    and_then(and_then(recorded, "2027-03", true_start("2026-12")), "2027-04", true_cost(48_000))
+  book.policy.merge_postings = each(false, true)
+  expect entries(book, "2027-04") == [
+    "2027-03 roof charge: expense 100.85, accumulated_depreciation -100.85",
+    "2027-04 roof cost for E2: cost 36000, clearing -36000",
+    "2027-04 roof catch_up for E2: "
+      + "retained_earnings 400, expense 899.15, accumulated_depreciation -1299.15",
+    "2027-04 roof charge: expense 400, accumulated_depreciation -400",
+  ]
+  expect entries(book, "2027-03") + entries(closed(book, "2027-03"), "2027-04")
+    == entries(book, "2027-04")
+}
+
+test "a correction of the start that isn't booked yet doesn't say that a total may be hidden" {
   book = case(1200, "2027-01", 12, [posting("2027-02", 200)], "2027-02")
-  true_start = Change.correction(Correction { start: month("2026-11") })
-  expect entries(and_then(book, "2027-03", true_start), "2027-03")[0]
+  expect entries(and_then(book, "2027-03", true_start("2026-11")), "2027-03")[0]
     == "2027-03 roof catch_up for E1: retained_earnings 200, accumulated_depreciation -200"
 }
 
