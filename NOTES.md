@@ -102,11 +102,14 @@ None.
   year's credits for the future stays in gain or loss. The rest goes to retained earnings if it's
   material by itself, even when the two cancel. So the journal can have a disposal where the revision
   has none.
-- A close is refused if a catch-up in its months needs an earlier part, and the component was first
-  recorded as starting before this year, and has postings but none for earlier years.
+- A close is refused if a catch-up in its months needs an earlier part, and the component started
+  before this year, and has postings but none for earlier years. It started before this year if it was
+  first recorded so, or if any correction that's marked as booked says so, even one that's been undone.
 - Unless they're merged, the next book has a posting for each charge and catch-up, and a part that
   went to retained earnings has its own, marked `earlier_years`. If a component's first posting would
-  look like a total that hides earlier years, a marked posting of 0 comes before it.
+  look like a total that hides earlier years, a marked posting of 0 comes before it. One is put first
+  too, in the first posting's month, if the close books a corrected start that would make the postings
+  look so. If they looked so already, they still do.
 - A close is refused if one of those postings, or a component's running total of them, would be more
   than the largest amount, since the next book couldn't be used. That's so with merging on too.
 - The calendar's last month can be closed, though the next book then has no open month to revise.
@@ -117,7 +120,7 @@ None.
   month's is totaled apart from the rest, and comes first. A total that may hide earlier years still
   may after merging.
 - If one of those two totals is 0, it's merged into the other. But a 0 for earlier years stays if the
-  component was first recorded as starting before this year, since it shows that nothing is hidden.
+  component started before this year, going by the next book, since it shows that nothing is hidden.
   So closing in steps can date a total later than closing at once does, though the amounts agree.
 - A total is marked `earlier_years` just if it's for earlier years and is dated in this one.
 - A total that's more than the largest amount is written in as few parts as will hold it.

@@ -103,9 +103,10 @@ dated before this year, the part of a gain, loss or adjustment that comes from t
 stays in `gain_or_loss`. The rest belongs to earlier years, and is weighed by itself. When a correction
 only moves money between those parts, the journal has a `disposal` though the revision has none.
 
-If a catch-up needs an earlier part, and the component started before this year but all its postings count
-for this year, the close is refused. Split the total, or post 0 for an earlier year if nothing was
-charged then.
+If a catch-up needs an earlier part, and the component started before this year but all its postings
+count for this year, the close is refused. That goes by its start as first recorded, and by any
+correction that's marked as booked. Split the total, or post 0 for an earlier year if nothing was
+charged then. A close adds that 0 to the next book itself, where it knows that nothing was.
 
 **The next book** has `closed_through` moved on, the journal's charges and catch-ups in `posted`, and
 a `booked_in` on each event that's been booked. Later events stay forecasts. Add new events to it, and

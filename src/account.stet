@@ -163,6 +163,9 @@ pub fn Account.book(edit self, event: Event, policy: Policy) {
 
   @advance(event.booking_period(@opened))
   @apply(event, policy)
+  if event.corrected_start() is some(start) {
+    @movements.push(@movement(:event(event.id), :corrected_start(start)))
+  }
 }
 
 fn Account.apply(edit self, event: Event, policy: Policy) {

@@ -1,7 +1,7 @@
 // One component's entries and postings, kept up together as its months are closed.
 import time { YearMonth }
-import ./book { Component, Posting }
-import ./calendar { period_of }
+import ./book { Component, Posting, may_hide_a_total }
+import ./calendar { Period, period_of }
 import ./journal { Entry, Kind, LedgerAccount }
 import ./money { Money, SignedAmount, max_amount }
 import ./movement { EarlierYears, Figure, Movement }
@@ -13,12 +13,19 @@ pub type Card {
   asset: Text,
   pub readonly component: Component,  // With the postings for the entries below.
   posted: Money,                      // The total of its postings.
+  pub readonly started: Period,       // The earliest start that's been booked for it.
   pub readonly entries: List<Entry> = [],
 }
   claim every entry in @entries { entry.balances() }
 
-pub fn Card.new(policy: Policy, asset: Str, take component: Component, posted: Money) -> Card {
-  Card { policy, asset, component, posted }
+pub fn Card.new(
+  policy: Policy,
+  asset: Str,
+  take component: Component,
+  posted: Money,
+  started: Period,
+) -> Card {
+  Card { policy, asset, component, posted, started }
 }
 
 pub spec fn Card.figure(self, figure: Figure) -> Money {
@@ -50,6 +57,7 @@ pub fn Card.enter(edit self, movement: Movement) {
       (:gain_or_loss, retained - disposal.gain),
       (:cost, -disposal.cost),
     ])
+    :corrected_start(start) => @correct_start(movement.month, start)
   }
 }
 
@@ -73,7 +81,7 @@ fn Card.depreciate(
 // A catch-up's earlier part, or 0 if it needs none or that's immaterial.
 fn Card.retained_part(self, earlier: EarlierYears?) -> SignedAmount {
   EarlierYears { year_start, due, .. } = earlier else return 0
-  if @component.may_hide_a_total(year_start) { fail Problem.hidden_total }
+  if may_hide_a_total(@component.posted, @started, year_start) { fail Problem.hidden_total }
 
   // Only the total of all the postings is known to fit in 64 bits.
   var cents = i128(due.units)
@@ -96,11 +104,26 @@ fn Card.post(edit self, month: YearMonth, change: Money, earlier_years: Bool = f
 
   // Having no postings showed that nothing was charged in earlier years. A first one would hide
   // that from a later catch-up, so it's said outright.
-  if @component.posted.size == 1
-      and @policy.year_start(period_of(month)) is some(year_start)
-      and @component.may_hide_a_total(year_start) {
-    @component.posted.insert(0, Posting { month, amount: 0, earlier_years: true })
-  }
+  if @component.posted.size == 1 and @may_hide_a_total_in(month) { @post_zero() }
+}
+
+// A start in this year showed that nothing was charged in earlier ones. If that's moved back, it's
+// said outright, so that the next run isn't refused.
+fn Card.correct_start(edit self, month: YearMonth, start: Period) {
+  was_in_doubt = @may_hide_a_total_in(month)
+  @started = min(@started, start)
+  if not was_in_doubt and @may_hide_a_total_in(month) { @post_zero() }
+}
+
+fn Card.may_hide_a_total_in(self, month: YearMonth) -> Bool {
+  @policy.year_start(period_of(month)) is some(year_start)
+    and may_hide_a_total(@component.posted, @started, year_start)
+}
+
+// Puts a 0 for earlier years before the first posting, and in its month.
+fn Card.post_zero(edit self) {
+  month = @component.posted[0].month
+  @component.posted.insert(0, Posting { month, amount: 0, earlier_years: true })
 }
 
 fn Card.add_entry(edit self, movement: Movement, kind: Kind, amounts: [(LedgerAccount, Money)]) {

@@ -62,7 +62,7 @@ pub fn close(book: Book, through: YearMonth) -> Closing {
     }
 
     entries.extend(card.entries)
-    postings[name] = next_postings(card.component, book.policy, through)
+    postings[name] = next_postings(card, book.policy, through)
   }
 
   entries.sort_by_int(entry => period_of(entry.month))
@@ -106,7 +106,13 @@ fn fill_card(
     every entry in result.entries { entry.is_dated(open, through) }
   }
 
-  var card = Card.new(policy, record.asset, record.component, worked.reworked.posted)
+  var card = Card.new(
+    policy,
+    record.asset,
+    record.component,
+    worked.reworked.posted,
+    record.earliest_start(),
+  )
   spec blank = card
   movements = movements_through(worked, arrival, through)
   for at, movement in movements {
@@ -126,11 +132,11 @@ spec fn arrived(arrival: Movement?, period: Int) -> Money {
   if arrival is some(cost) { moved([cost], :cost, period) } else { 0 }
 }
 
-fn next_postings(component: Component, policy: Policy, through: YearMonth) -> List<Posting> {
-  claim merging.sum_of(result) == merging.sum_of(component.posted)
+fn next_postings(card: Card, policy: Policy, through: YearMonth) -> List<Posting> {
+  claim merging.sum_of(result) == merging.sum_of(card.component.posted)
 
-  if not policy.merge_postings { return component.posted }
-  merging.merged(component, next_year_start(policy, through))
+  if not policy.merge_postings { return card.component.posted }
+  merging.merged(card.component.posted, card.started, next_year_start(policy, through))
 }
 
 // The start of the next open month's year. The calendar's last month has no month after it.

@@ -1,6 +1,6 @@
 // Merges a component's postings into as few totals as a later close needs.
 import time { YearMonth }
-import ./book { Component, Posting }
+import ./book { Posting, may_hide_a_total }
 import ./calendar { Period, period_of }
 import ./money { Money, SignedAmount, max_amount }
 
@@ -23,27 +23,26 @@ pub spec fn are_few(postings: [Posting], year_start: Period?) -> Bool {
 
 // A later close asks what was charged before its year, and whether the postings show that. In the
 // year that begins at `year_start`, that takes two totals at most. After it, all of them count.
-pub fn merged(component: Component, year_start: Period?) -> List<Posting> {
-  claim sum_of(result) == sum_of(component.posted)
+pub fn merged(postings: [Posting], started: Period, year_start: Period?) -> List<Posting> {
+  claim sum_of(result) == sum_of(postings)
   claim are_few(result, year_start)
-  claim result.is_empty() == component.posted.is_empty()
+  claim result.is_empty() == postings.is_empty()
 
   // A later catch-up is split by year as it would have been, or refused as it would have been.
   claim if year_start is some(start) {
-    sum_before(result, start) == sum_before(component.posted, start)
-      and Component { ..component, posted: result }.may_hide_a_total(start)
-        == component.may_hide_a_total(start)
+    sum_before(result, start) == sum_before(postings, start)
+      and may_hide_a_total(result, started, start) == may_hide_a_total(postings, started, start)
   }
 
-  all = total_of(component.posted) else return []
+  all = total_of(postings) else return []
   start = year_start else return [all.whole()]
-  earlier = total_of(component.posted.filter(posting => posting.counts_before(start)))
-    else return [all.whole()]
+  earlier =
+    total_of(postings.filter(posting => posting.counts_before(start))) else return [all.whole()]
 
   // A 0 for earlier years only has a use if the component could have been charged in them.
-  if earlier.cents == 0 and period_of(component.terms.start) >= start { return [all.whole()] }
+  if earlier.cents == 0 and started >= start { return [all.whole()] }
 
-  if total_of(component.posted.filter(posting => not posting.counts_before(start))) is some(current)
+  if total_of(postings.filter(posting => not posting.counts_before(start))) is some(current)
       and current.cents != 0 {
     return side_by_side(earlier.counted_before(start), current)
   }

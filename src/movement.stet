@@ -20,6 +20,7 @@ pub type Effect =
   | catch_up(amount: Money, earlier: EarlierYears?)  // It has `earlier` if it needs that part.
   | disposal(entry: Disposal, retained: Money)       // That much of the gain is for earlier years.
   | charge(Amount)
+  | corrected_start(Period)  // This has no entry, but changes what the postings may hide.
 
 // What was due before this year, and the book value that this left, as known at some moment.
 pub data EarlierYears { year_start: Period, due: Money, book_value: Money }
@@ -32,6 +33,7 @@ pub spec fn Movement.change_in(self, figure: Figure) -> Money {
     :cost(amount) => if figure is :cost { amount } else { 0 }
     :catch_up(amount, _) => if figure is :cost { 0 } else { amount }
     :charge(amount) => if figure is :cost { 0 } else { Money(amount) }
+    :corrected_start(_) => 0
     :disposal(entry, _) => match figure {
       :cost => -entry.cost
       :depreciation => -entry.depreciation
