@@ -259,3 +259,15 @@ test "a journal balances, and books what the revision says in the revision's ord
     expect after.catch_ups == [] and after.disposals == [] and after.schedule == []
   }
 }
+
+test "the year's start changes no revision, and without one nothing goes to retained earnings" (
+  estate: Estate,
+) {
+  with_years = estate.book()
+  var without = copy with_years
+  without.policy.year_starts = none
+  expect depreciation.revise(without) == depreciation.revise(with_years)
+
+  entries = closing.close(without, months_on(without, 120)).journal.entries
+  expect not entries.any(entry => entry.lines.any(line => line.account is :retained_earnings))
+}
