@@ -150,7 +150,7 @@ pub fn Account.book(edit self, event: Event, policy: Policy) {
   proved require event.is_new(), @is_current()
 
   claim if succeeds {
-    @estimates_salvage() == ((old self).estimates_salvage() or event.estimates_salvage())
+    @estimates_salvage() == ((old self).estimates_salvage() or event.estimates(:salvage))
   }
 
   claim @late_removal() == (old self).late_removal()

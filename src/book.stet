@@ -177,10 +177,6 @@ pub spec fn Event.estimates(self, figure: Estimable) -> Bool {
   }
 }
 
-pub spec fn Event.estimates_salvage(self) -> Bool {
-  @change is :estimate(estimate) and estimate.salvage is not none
-}
-
 pub fn Event.refusal(self, problem: Problem) -> Refusal {
   Refusal { subject: :event(@id), problem }
 }

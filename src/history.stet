@@ -123,7 +123,7 @@ pub fn History.without_late_removal(self) -> History { History { ..self, late_re
 // rewrites the history from its beginning, even one that turns out to be immaterial. That way it's
 // still counted when the next error is weighed.
 pub fn History.record(edit self, event: Event, booked: Period) -> Nature {
-  claim @estimates_salvage() == ((old self).estimates_salvage() or event.estimates_salvage())
+  claim @estimates_salvage() == ((old self).estimates_salvage() or event.estimates(:salvage))
     or fails
   claim if event.change is :estimate(_) { @depreciable() == (old self).depreciable() }
   claim if succeeds { (result is :estimate) == (event.change is :estimate(_)) }

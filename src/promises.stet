@@ -11,7 +11,7 @@ pub spec fn are_kept(reworked: Reworked, component: Component, events: [Event], 
   reworked.component == component.id
     and reworked.posted == component.posted.sum(posting => posting.amount)
     and follows_events(reworked, component.terms, events, open)
-    and (events.any(event => event.estimates_salvage())
+    and (events.any(event => event.estimates(:salvage))
       or (reworked.ends_on_salvage() and reworked.final_book_value >= reworked.terms.salvage))
 }
 
@@ -94,7 +94,7 @@ pub spec fn Ledger.entries_have_causes(self, open: Int) -> Bool {
       period = period_of(entry.month)
       if entry.cause is :posted_charges {
         period == open
-          or @events.any(event => event.estimates_salvage() and event.entered_in(open) == period)
+          or @events.any(event => event.estimates(:salvage) and event.entered_in(open) == period)
       } else {
         @is_for_an_event(entry.cause, period, open)
       }

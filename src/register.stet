@@ -28,8 +28,8 @@ pub spec fn Record.is_split(self) -> Bool {
 }
 
 pub spec fn Record.estimates_salvage(self) -> Bool {
-  @booked_events.any(event => event.estimates_salvage())
-    or @new_events.any(event => event.estimates_salvage())
+  @booked_events.any(event => event.estimates(:salvage))
+    or @new_events.any(event => event.estimates(:salvage))
 }
 
 // It has all of `events` that name its component, and no others.

@@ -1,5 +1,5 @@
-// Money has to land in the right year. These tests hold a book whose mistakes are put right later
-// to one that never had them, and know nothing of how an entry is split.
+// Money has to land in the right year. These tests know nothing of how an entry is split. They hold
+// a book to one that never had its mistakes, that lists every posting, or that's closed at once.
 import time { YearMonth }
 import ./book { Book, Change, Correction, Posting }
 import ./closing { Closing }
