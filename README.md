@@ -71,7 +71,7 @@ Months are written `2027-01`. Amounts are exact to the cent, and go up to 10^15.
 | `removal` | `proceeds` (0 if left out), and an optional `replacement` component | Stops the charges, and gives a gain or a loss. |
 
 For each of life, salvage value and method, the latest-dated estimate that gives it stands, whichever
-was booked first. So an old estimate that's reported late only changes the figures that no newer one gave.
+was booked first. So an old estimate that's reported late changes only what no newer one gave.
 
 Posted charges are always checked against those that were due, and a difference is an error too.
 
@@ -99,9 +99,9 @@ revision calls immaterial can still move money between years in the journal.** I
 moves accumulated depreciation only by what the revision says, which may be nothing.
 
 A credit for the future counts for the year that it's booked in, whatever its date. So if a removal is
-dated before this year, the part of a gain, loss or adjustment that comes from this year's such credits
-stays in `gain_or_loss`. The rest belongs to earlier years, and is weighed by itself. When a correction
-only moves money between those parts, the journal has a `disposal` though the revision has none.
+dated before this year, the part of a gain, loss or adjustment that comes from this year's credits for
+the future stays in `gain_or_loss`. The rest belongs to earlier years, and is weighed by itself. When an
+error only moves money between those parts, the journal has a `disposal` though the revision has none.
 
 If a catch-up needs an earlier part, and the component started before this year but all its postings
 count for this year, the close is refused. That goes by its start as first recorded, and by any
@@ -131,6 +131,8 @@ claims are on `revise`, and src/promises.stet spells most of them out.
 - Every component and replacement is there exactly once, and there are no others.
 - A component ends with the terms that its own events give it. Its posted total is the book's, and
   that, its catch-ups, its scheduled charges and its final book value add up to its cost.
+- In the terms that it ends with, and in each open month's, the latest-dated estimate of each figure
+  stands, of those booked by then. That what was due for closed months follows this is only tested.
 - Its terms as corrected have a salvage value of no more than the cost, and end by the year 9999.
 - From the open month on, each month is charged what the method gives, to the cent, for the book value
   and the terms that hold then. No month is skipped, and a later estimate has no say in those terms.
@@ -160,8 +162,8 @@ These are proved of `close`:
 - With merging on, each component and replacement in the next book has at most one posting, or two
   with `year_starts`. There are more only if this year's total, or the earlier years', is over 10^15.
 
-**Whether an amount goes to this year's profit or to retained earnings isn't proved.**
-[REVIEWS.md](REVIEWS.md) has a case where that goes wrong.
+**Whether an amount goes to this year's profit or to retained earnings isn't proved.** It's tested,
+as listed below.
 
 These are proved of one inner step, and only tested of a whole revision or close:
 - In total, a component's entries move its cost and its accumulated depreciation by just what its
@@ -170,7 +172,8 @@ These are proved of one inner step, and only tested of a whole revision or close
   only tested.
 - Merging keeps what a component's postings add up to, both in all and for earlier years. It leaves a
   component with no postings just if it had none. Postings that need splitting at the year's start
-  still do after merging, and no others do. Finding the year's start is only tested.
+  still do after merging, and no others do. Finding the year's start, and the component's earliest
+  start, is only tested.
 - If the remaining life can absorb an error, the error corrects history just when it's material.
   Whether the life can absorb it is only tested.
 - An estimate never adds depreciation for past months. Only a new salvage value can take some back,
@@ -195,7 +198,14 @@ These are only tested, by examples and on generated books:
 - That merging at each close changes no revision, journal or refusal, then or later, and nothing else
   in the book. The slow model checks the totals' dates and marks, and that fewer wouldn't do.
 - The order of a journal's entries, and their other accounts. The slow model checks those for one
-  component, with what goes to retained earnings and when postings may hide a total.
+  component, with what goes to retained earnings and when postings may hide a total. It also takes
+  events that are reported late, between closes.
+- That after a correction or a late sale, this year's expense, gain or loss and retained earnings are
+  those of a book that was right from the first. Each event may leave an immaterial amount in the
+  wrong year, so several together can leave more than the materiality.
+- That with one total in place of its postings, a book has the same journal or is refused, even if its
+  start was corrected.
+- That `year_starts` changes no revision, and that nothing goes to retained earnings without it.
 - That a close gives a book that can be revised, and refuses a book that can't be.
 
 Only examples cover the other refusals, such as those for ids, the reasons that decisions give, the

@@ -1,4 +1,5 @@
 # Reviews
+The bug below, and cases 3, 9, 10, 11 and 14, have since been fixed.
 
 ## 2027-01-06, at 6d18f35
 One bug was found.
