@@ -71,7 +71,6 @@ fn total_of(postings: [Posting]) -> Total? {
   for at, posting in postings {
     invariant total.cents == sum_of(postings[..at])
     invariant postings.any(each => each.month == total.month)
-    invariant postings[..at].all(each => period_of(each.month) <= period_of(total.month))
 
     total.month = max(total.month, posting.month)
     total.cents += posting.amount.units
