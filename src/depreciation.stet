@@ -53,6 +53,9 @@ pub fn revise(book: Book) -> Revision {
     }
   }
 
+  // Only a journal needs what was due in earlier years, and that takes replays of its own.
+  policy = Policy { ..book.policy, year_starts: none }
+
   open = first_open_period(book)
   var components = List<Reworked>()
   records = register.records(book, open)
@@ -65,7 +68,7 @@ pub fn revise(book: Book) -> Revision {
         and promises.are_kept(components[i], records[i].component, records[i].events(), open)
     }
 
-    components.push(rework(record, book.policy, open).reworked)
+    components.push(rework(record, policy, open).reworked)
   }
 
   Revision { open_month: month_of(open), components }
