@@ -278,6 +278,45 @@ test "a late removal has an earlier part, though its charges were taken back by 
   ]
 }
 
+fn one_year_posted() -> Book {
+  case(12_000, "2026-01", 24, [posting("2026-12", 6000)], "2026-12")
+}
+
+test "the correction that's booked last stands, whatever its date" {
+  january = closed(and_then(one_year_posted(), "2027-01", true_cost(14_400)), "2027-01")
+  expect entries(and_then(january, "2026-11", true_cost(13_200)), "2027-02") == [
+    "2027-02 roof cost for E2: clearing 1200, cost -1200",
+    "2027-02 roof catch_up for E2: "
+      + "accumulated_depreciation 650, retained_earnings -600, expense -50",
+    "2027-02 roof charge: expense 550, accumulated_depreciation -550",
+  ]
+}
+
+test "a credit still comes off a corrected cost, and only the correction reaches earlier years" {
+  credited = and_then(one_year_posted(), "2027-01", credit(3000))
+  expect entries(and_then(credited, "2027-01", true_cost(9000)), "2027-01") == [
+    "2027-01 roof cost for E1: clearing 3000, cost -3000",
+    "2027-01 roof cost for E2: clearing 3000, cost -3000",
+    "2027-01 roof catch_up for E2: accumulated_depreciation 1500, retained_earnings -1500",
+    "2027-01 roof charge: expense 125, accumulated_depreciation -125",
+  ]
+}
+
+test "each correction's change to earlier years is weighed by itself" {
+  used_up = case(12_000, "2026-01", 12, [posting("2026-12", 12_000)], "2027-01")
+  halfway = and_then(used_up, "2027-02", true_cost(12_060))
+  expect entries(and_then(halfway, "2027-02", true_cost(12_120)), "2027-02") == [
+    "2027-02 roof cost for E1: cost 60, clearing -60",
+    "2027-02 roof catch_up for E1: expense 60, accumulated_depreciation -60",
+    "2027-02 roof cost for E2: cost 60, clearing -60",
+    "2027-02 roof catch_up for E2: expense 60, accumulated_depreciation -60",
+  ]
+  expect entries(and_then(used_up, "2027-02", true_cost(12_120)), "2027-02") == [
+    "2027-02 roof cost for E1: cost 120, clearing -120",
+    "2027-02 roof catch_up for E1: retained_earnings 120, accumulated_depreciation -120",
+  ]
+}
+
 test "an immaterial earlier part stays in this year" {
   posted = [posting("2026-12", 100), posting("2027-06", 600)]
   book = and_then(case(12_000, "2026-12", 120, posted, "2027-06"), "2027-07", true_cost(18_000))
@@ -344,6 +383,35 @@ test "last year's loss goes to retained earnings, but a credit for the future do
       + "accumulated_depreciation 4500, clearing 5000, retained_earnings 2500, cost -12000",
     "2027-04 roof cost for E2: clearing 300, cost -300",
     "2027-04 roof disposal for E2: cost 300, gain_or_loss -300",
+  ]
+}
+
+test "a replacement that's reported late has its own earlier part, for no event" {
+  var book = sold_in("2026-10", 5000)
+  terms = Terms { ..one_year(), cost: 24_000, start: month("2026-10"), life_months: 24 }
+  book.events[0].change =
+    :removal(Removal { proceeds: 5000, replacement: Component { id: "new", terms } })
+  expect entries(book, "2027-03")
+    == entries(sold_in("2026-10", 5000), "2027-03") + [
+      "2027-03 new cost for E1: cost 24000, clearing -24000",
+      "2027-03 new catch_up: retained_earnings 3000, expense 2000, accumulated_depreciation -5000",
+      "2027-03 new charge: expense 1000, accumulated_depreciation -1000",
+    ]
+}
+
+test "a sale before the recorded start is refused, unless the start's correction comes first" {
+  recorded = case(12_000, "2026-09", 24, [posting("2026-12", 2000)], "2026-12")
+  sold = and_then(recorded, "2026-06", sale(5000))
+  expect close(and_then(sold, "2027-01", true_start("2025-09")), month("2027-01")) fails Refusal {
+    subject: :event("E1"),
+    problem: :removed_before_start,
+  }
+
+  expect entries(and_then(sold, "2026-05", true_start("2025-09")), "2027-01") == [
+    "2027-01 roof catch_up for E1: accumulated_depreciation 2000, retained_earnings -2000",
+    "2027-01 roof catch_up for E2: retained_earnings 4500, accumulated_depreciation -4500",
+    "2027-01 roof disposal for E1: "
+      + "accumulated_depreciation 4500, clearing 5000, retained_earnings 2500, cost -12000",
   ]
 }
 
@@ -492,6 +560,16 @@ test "a total is no obstacle to a forecast, a credit for the future or a later y
     == "2028-01 roof catch_up for E1: retained_earnings 12000, accumulated_depreciation -12000"
 }
 
+test "a correction that changes nothing isn't refused, even under a materiality of 0" {
+  total = with_materiality(case(12_000, "2026-01", 24, [posting("2027-06", 9000)], "2027-06"), 0)
+  expect entries(and_then(total, "2027-07", true_cost(12_000)), "2027-07")
+    == ["2027-07 roof charge: expense 500, accumulated_depreciation -500"]
+  expect close(and_then(total, "2027-07", true_cost(12_024)), month("2027-07")) fails Refusal {
+    subject: :component("depot", "roof"),
+    problem: :hidden_total,
+  }
+}
+
 // The start is recorded as 2027-01, and its corrections were booked in March.
 fn start_was_corrected(starts: [Str], posted: List<Posting>) -> Book {
   var book = case(12_000, "2027-01", 24, posted, "2027-06")
@@ -539,6 +617,34 @@ test "a start that a close corrects doesn't get the next close refused" {
   ]
   expect entries(book, "2027-03") + entries(closed(book, "2027-03"), "2027-04")
     == entries(book, "2027-04")
+}
+
+// March moves the start back into last year, by too little to be caught up.
+fn start_moved_back() -> Book {
+  posted = [posting("2027-01", 100), posting("2027-02", 100)]
+  recorded = with_materiality(case(12_000, "2027-01", 120, posted, "2027-02"), 200)
+  and_then(recorded, "2027-03", true_start("2026-12"))
+}
+
+test "a close that moves the start back puts a 0 first, in the first posting's month" {
+  expect all_postings(closed(start_moved_back(), "2027-03")) == [
+    [
+      marked("2027-01", 0),
+      posting("2027-01", 100),
+      posting("2027-02", 100),
+      posting("2027-03", 100.85),
+    ],
+  ]
+}
+
+test "the 0 is left out only if the start's own catch-up posts to earlier years" {
+  own = with_materiality(start_moved_back(), 100)
+  expect all_postings(closed(own, "2027-03"))[0].filter(each => each.earlier_years)
+    == [marked("2027-03", 100)]
+
+  later = and_then(start_moved_back(), "2027-03", true_cost(48_000))
+  expect all_postings(closed(later, "2027-03"))[0].filter(each => each.earlier_years)
+    == [marked("2027-01", 0), marked("2027-03", 400)]
 }
 
 test "a correction of the start that isn't booked yet doesn't say that a total may be hidden" {
