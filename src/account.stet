@@ -4,7 +4,7 @@ import ./calendar { Period, month_of, period_count, period_of }
 import ./history { History }
 import ./money { Amount, Money, SignedAmount }
 import ./movement { EarlierYears, Effect, Movement }
-import ./policy { Nature, Policy }
+import ./policy { Nature }
 import ./position { Position }
 import ./promises { Ledger }
 import ./refusal { Problem }
@@ -93,11 +93,11 @@ pub spec fn Account.is_on_course(self) -> Bool {
 
 // What's been caught up since `before` hasn't charged past the salvage value, unless the error is
 // material or the component is removed.
-spec fn Account.keeps_to_salvage(self, before: Position, policy: Policy) -> Bool {
+spec fn Account.keeps_to_salvage(self, before: Position) -> Bool {
   added = @position.depreciation - before.depreciation
   added <= 0
     or @position.depreciation <= @position.terms.depreciable()
-    or added >= policy.materiality
+    or added >= @history.policy.materiality
     or @is_removed()
     or @late_removal() is not none
 }
@@ -126,27 +126,27 @@ fn posted_total(postings: [Posting], open: Period) -> SignedAmount {
 // Posted charges that differ from those that were due are an error, though no event reports it.
 // After a late removal, the difference is the removal's. So that's decided here, ahead of its turn,
 // and the events that are dated before it find only what they change themselves.
-pub fn Account.review_postings(edit self, policy: Policy) {
+pub fn Account.review_postings(edit self) {
   proved require @position.terms == @history.terms(), @has_right_disposals()
   proved require @ledger().entries_have_causes(@opened)
   proved require @now == @opened, @ledger().events.all(event => not event.is_new())
 
   claim if succeeds { @is_on_course() }
-  claim if succeeds { @keeps_to_salvage(old @position, policy) }
+  claim if succeeds { @keeps_to_salvage(old @position) }
   claim @history == old @history
   claim if succeeds { @is_current() }
 
   due = @history.replay(@now)
   if @history.late_removal is some(event) {
     was = @history.without_late_removal().earlier_years(@now)
-    @settle(:event(event.id), :late_removal, due, policy, was)
+    @settle(:event(event.id), :late_removal, due, was)
   } else if due != @position {
-    @settle(:posted_charges, :error, due, policy)
+    @settle(:posted_charges, :error, due)
   }
 }
 
 // Schedules the charges up to a new event, and books it. Events have to come in order of time.
-pub fn Account.book(edit self, event: Event, policy: Policy) {
+pub fn Account.book(edit self, event: Event) {
   proved require event.is_new(), @is_current()
 
   claim if succeeds {
@@ -162,13 +162,13 @@ pub fn Account.book(edit self, event: Event, policy: Policy) {
   }
 
   @advance(event.booking_period(@opened))
-  @apply(event, policy)
+  @apply(event)
   if event.corrected_start() is some(start) {
     @movements.push(@movement(:event(event.id), :corrected_start(start)))
   }
 }
 
-fn Account.apply(edit self, event: Event, policy: Policy) {
+fn Account.apply(edit self, event: Event) {
   require @now == max(period_of(event.month), @opened)
   proved require event.is_new(), @is_current()
 
@@ -189,7 +189,7 @@ fn Account.apply(edit self, event: Event, policy: Policy) {
           and @position.depreciation < old @position.depreciation))
   }
 
-  claim if succeeds { @keeps_to_salvage(old @position, policy) }
+  claim if succeeds { @keeps_to_salvage(old @position) }
 
   // A removal's gain is its proceeds, less the book value.
   claim if succeeds and event.change is :removal(removal) {
@@ -199,9 +199,7 @@ fn Account.apply(edit self, event: Event, policy: Policy) {
         == removal.proceeds - @position.terms.cost + @position.depreciation
   }
 
-  if @history.standing_figures(event)?.salvage is some(salvage) {
-    @clear_stranded_error(salvage, policy)
-  }
+  if @history.standing_figures(event)?.salvage is some(salvage) { @clear_stranded_error(salvage) }
 
   cause = Cause.event(event.id)
   before = @position
@@ -211,22 +209,22 @@ fn Account.apply(edit self, event: Event, policy: Policy) {
 
   // The event accounts for a stranded error before it, and for its own catch-up.
   prove @foreseen().entries_have_causes(@opened)
-  if event != @history.late_removal { @settle(cause, nature, @history.replay(@now), policy, was) }
+  if event != @history.late_removal { @settle(cause, nature, @history.replay(@now), was) }
   prove @foreseen().entries_have_causes(@opened)  // This shortens the search.
 
   if event.change is :removal(removal) {
-    @write_off(cause, removal.proceeds, policy)
+    @write_off(cause, removal.proceeds)
   } else if @history.removed is not none {
-    @adjust_gain(cause, before, was, policy)
+    @adjust_gain(cause, before, was)
   }
 }
 
 // A small overcharge can leave the book value under a new salvage value, where no charges are left
 // to absorb it. So it's taken back first, under the old terms.
-fn Account.clear_stranded_error(edit self, salvage: Amount, policy: Policy) {
+fn Account.clear_stranded_error(edit self, salvage: Amount) {
   due = @history.replay(@now)
   if @position.book_value() < min(salvage, due.book_value()) {
-    @settle(:posted_charges, :stranded_error, due, policy)
+    @settle(:posted_charges, :stranded_error, due)
   }
 }
 
@@ -237,7 +235,6 @@ fn Account.settle(
   cause: Cause,
   nature: Nature,
   due: Position,
-  policy: Policy,
   was: EarlierYears? = none,
 ) {
   added_cost = due.terms.cost - @position.terms.cost
@@ -251,14 +248,16 @@ fn Account.settle(
   // What was due can be past a salvage value that's been estimated since. A small error belongs to
   // the future, so it stops at that value as the schedule does.
   var amount = due.depreciation - charged
-  if is_in_service and amount < policy.materiality { amount = min(amount, @position.remaining()) }
+  if is_in_service and amount < @history.policy.materiality {
+    amount = min(amount, @position.remaining())
+  }
 
-  reason = policy.judge(nature, amount, is_in_service and @position.can_finish(@now))
+  reason = @history.policy.judge(nature, amount, is_in_service and @position.can_finish(@now))
   @decisions.push(Decision { cause, month, treatment: reason.treatment, reason })
 
   // With nothing to catch up, the journal may still have to move money between the years.
   if reason.treatment is :future_only { amount = 0 }
-  earlier = @years_to_restate(nature, amount, was, policy)
+  earlier = @years_to_restate(nature, amount, was)
   if amount != 0 or earlier is not none {
     @movements.push(@movement(cause, :catch_up(amount, earlier)))
   }
@@ -277,36 +276,29 @@ fn Account.years_to_restate(
   nature: Nature,
   amount: Money,
   was: EarlierYears?,
-  policy: Policy,
 ) -> EarlierYears? {
-  if nature is not :future_credit and policy.is_material_change(amount) {
+  if nature is not :future_credit and @history.policy.is_material_change(amount) {
     return @history.earlier_years(@now)
   }
 
   before = try was
   after = try @history.earlier_years(@now)
-  if policy.is_material_change(after.due - before.due) { after } else { none }
+  if @history.policy.is_material_change(after.due - before.due) { after } else { none }
 }
 
-fn Account.write_off(edit self, cause: Cause, proceeds: Amount, policy: Policy) {
+fn Account.write_off(edit self, cause: Cause, proceeds: Amount) {
   entry = @disposal(cause, @position.terms.cost, @position.depreciation, proceeds)
-  @movements.push(@movement(cause, :disposal(entry, @retained_gain(proceeds, policy))))
+  @movements.push(@movement(cause, :disposal(entry, @retained_gain(proceeds))))
   @disposals.push(entry)
 }
 
 // The book value is already written off, so a change in it changes the gain. Even with no change,
 // an error can move some of the gain between years.
-fn Account.adjust_gain(
-  edit self,
-  cause: Cause,
-  before: Position,
-  was: EarlierYears?,
-  policy: Policy,
-) {
+fn Account.adjust_gain(edit self, cause: Cause, before: Position, was: EarlierYears?) {
   cost = @position.terms.cost - before.terms.cost
   depreciation = @position.depreciation - before.depreciation
   entry = @disposal(cause, cost, depreciation, 0)
-  retained = if was is some(earlier) { @retained_gain(earlier.book_value, policy) } else { 0 }
+  retained = if was is some(earlier) { @retained_gain(earlier.book_value) } else { 0 }
   @movements.push(@movement(cause, :disposal(entry, retained)))
   if cost != 0 or depreciation != 0 { @disposals.push(entry) }
 }
@@ -324,11 +316,11 @@ fn Account.disposal(
 
 // What goes to retained earnings, if the removal is dated before this year. That's the gain of
 // `amount` over the book value as the year began, so it leaves out this year's credits.
-fn Account.retained_gain(self, amount: Money, policy: Policy) -> Money {
+fn Account.retained_gain(self, amount: Money) -> Money {
   earlier = @history.earlier_years(@now) else return 0
   gain = amount - earlier.book_value
   is_removed_earlier = @history.removed is some(removed) and removed < earlier.year_start
-  if is_removed_earlier and policy.is_material(gain) { gain } else { 0 }
+  if is_removed_earlier and @history.policy.is_material(gain) { gain } else { 0 }
 }
 
 fn Account.movement(self, cause: Cause, take effect: Effect) -> Movement {

@@ -122,7 +122,7 @@ pub fn rework(record: Record, policy: Policy, open: Period) -> Worked {
     // A late removal is decided already, and this loop goes on to record it.
     invariant if account.late_removal() is some(removal) { record.new_events.has(removal) }
 
-    account.book(event, policy) catch problem { fail event.refusal(problem) }
+    account.book(event) catch problem { fail event.refusal(problem) }
   }
 
   movements = account.movements
@@ -145,6 +145,6 @@ fn open_account(record: Record, policy: Policy, open: Period) -> Account {
   }
 
   var account = Account.open(history, record.component.posted, open)
-  account.review_postings(policy)
+  account.review_postings()
   account
 }

@@ -10,7 +10,7 @@ import ./refusal { Problem }
 import ./terms { Terms }
 
 pub type History {
-  policy: Policy,
+  pub readonly policy: Policy,
   original: Terms,
   steps: List<Step> = [],  // In order of time.
   estimated: EstimateDates = EstimateDates {},
