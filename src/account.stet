@@ -203,9 +203,10 @@ fn Account.apply(edit self, event: Event) {
 
   cause = Cause.event(event.id)
   before = @position
-  was = if @history.is_rewritten_by(event) { @history.earlier_years(@now) } else { none }
+  nature = @history.nature_of(event)
+  was = if nature is :error { @history.earlier_years(@now) } else { none }
   proof later_event_keeps_charges(@ledger(), event, @opened, @now)
-  nature = @history.record(event, @now)
+  @history.record(event, @now)
 
   // The event accounts for a stranded error before it, and for its own catch-up.
   prove @foreseen().entries_have_causes(@opened)

@@ -139,9 +139,7 @@ fn open_account(record: Record, policy: Policy, open: Period) -> Account {
   for event in record.booked_events {
     invariant record.estimates_salvage() or not history.estimates_salvage()
 
-    _ = history.record(event, event.booking_period(open)) catch problem {
-      fail event.refusal(problem)
-    }
+    history.record(event, event.booking_period(open)) catch problem { fail event.refusal(problem) }
   }
 
   var account = Account.open(history, record.component.posted, open)

@@ -76,7 +76,11 @@ spec fn Step.credit(self) -> Money {
 
 // The part of the credits in `steps` that counts as errors.
 spec fn History.overpaid(self, steps: [Step]) -> Money {
-  steps.sum(step => if @is_error(step) { step.credit() } else { Money(0) })
+  steps.sum(step => if step.change is :credit(amount, dated) and @is_credit_an_error(dated) {
+    Money(amount)
+  } else {
+    Money(0)
+  })
 }
 
 // A removal in a closed month is recorded after the events that are dated before it. It has
@@ -91,19 +95,22 @@ pub fn History.stop(self) -> Period? {
   @removed else @late_removal.map(event => period_of(event.month))
 }
 
-// This is asked afresh at each replay, since a corrected start moves the policy's window.
-fn History.is_error(self, step: Step) -> Bool {
-  step.change is :credit(_, dated) and @is_credit_an_error(dated)
+// What kind of change an event is. The answer is the same just before and after it's recorded.
+pub fn History.nature_of(self, event: Event) -> Nature {
+  claim (result is :estimate) == (event.change is :estimate(_))
+
+  match event.change {
+    :estimate(_) => :estimate
+    :correction(_) => :error
+    :supplier_credit(_) if @is_credit_an_error(period_of(event.month)) => :error
+    :supplier_credit(_) => :future_credit
+    :removal(_) => :removal
+  }
 }
 
+// This is asked afresh at each replay, since a corrected start moves the policy's window.
 fn History.is_credit_an_error(self, dated: Period) -> Bool {
   @policy.is_credit_an_error(dated - period_of(@original.start))
-}
-
-// Whether an event is an error. Of the others, only a late removal can change earlier years.
-pub fn History.is_rewritten_by(self, event: Event) -> Bool {
-  event.change is :correction(_)
-    or (event.change is :supplier_credit(_) and @is_credit_an_error(period_of(event.month)))
 }
 
 // If an event is an estimate, its figures that no later-dated one has given, if there are any.
@@ -119,14 +126,13 @@ pub fn History.standing_figures(self, event: Event) -> Estimate? {
 
 pub fn History.without_late_removal(self) -> History { History { ..self, late_removal: none } }
 
-// Adds an event that's booked in the period `booked`, and says what kind of change it is. An error
-// rewrites the history from its beginning, even one that turns out to be immaterial. That way it's
-// still counted when the next error is weighed.
-pub fn History.record(edit self, event: Event, booked: Period) -> Nature {
+// Adds an event that's booked in the period `booked`. An error rewrites the history from its
+// beginning, even one that turns out to be immaterial. That way it's still counted when the next
+// error is weighed.
+pub fn History.record(edit self, event: Event, booked: Period) {
   claim @estimates_salvage() == ((old self).estimates_salvage() or event.estimates(:salvage))
     or fails
   claim if event.change is :estimate(_) { @depreciable() == (old self).depreciable() }
-  claim if succeeds { (result is :estimate) == (event.change is :estimate(_)) }
   claim if succeeds and event.change is :removal(_) { @removed == period_of(event.month) }
   claim @removed == old @removed
     or (event.change is :removal(_) and @removed == period_of(event.month))
@@ -135,33 +141,26 @@ pub fn History.record(edit self, event: Event, booked: Period) -> Nature {
   claim @events == old @events + [event] or (fails and @events == old @events)
 
   dated = period_of(event.month)
-  nature: Nature = match event.change {
+  match event.change {
     :estimate(_) => {
       if @removed is not none { fail Problem.already_removed }
       if @standing_figures(event) is some(estimate) {
         @steps.push(Step { from: booked, change: :estimate(estimate) })
         @estimated.note(estimate, dated)
       }
-
-      :estimate
     }
     :correction(correction) => {
       // These are checked by themselves, since an estimate can hide them from the latest terms.
       corrected = correction.applied_to(@original)
       corrected.validate()
       @original = corrected
-      :error
     }
     :supplier_credit(credit) => {
-      step = Step { from: booked, change: :credit(credit.amount, dated) }
-      is_error = @is_error(step)
-      @steps.push(step)
-      if is_error { :error } else { :future_credit }
+      @steps.push(Step { from: booked, change: :credit(credit.amount, dated) })
     }
     :removal(_) => {
       if @removed is not none { fail Problem.already_removed }
       @removed = dated
-      :removal
     }
   }
 
@@ -171,9 +170,10 @@ pub fn History.record(edit self, event: Event, booked: Period) -> Nature {
   }
 
   _ = @latest_terms()  // This fails if the event leaves terms that make no sense.
-  nature
 }
 
+// A replay takes every step, and `until` only limits its charges. So one until period 0 gives the
+// latest terms without the work of charging any month.
 pub fn History.latest_terms(self) -> Terms { @replay(0).terms }
 
 // Where the component would stand if every period before `until` had been charged correctly. The
@@ -213,7 +213,7 @@ fn History.replay_steps(self, count: Size, until: Period) -> Position {
         and position.depreciation <= max(position.terms.depreciable(), 0)
     }
 
-    if @is_error(step) { continue }
+    if step.change is :credit(_, dated) and @is_credit_an_error(dated) { continue }
     charge_between(edit position, now, min(step.from, stop))
     now = step.from
     match step.change {
@@ -236,7 +236,7 @@ fn History.opening_position(self) -> Position {
 
   var terms = @original
   for step in @steps {
-    if step.change is :credit(amount, _) and @is_error(step) {
+    if step.change is :credit(amount, dated) and @is_credit_an_error(dated) {
       terms.cost = Amount.of(terms.cost - amount) else fail Problem.credits_above_cost
     }
   }
