@@ -3,13 +3,14 @@ import ./book { Event, Posting }
 import ./calendar { Period, month_of, period_count, period_of }
 import ./history { History }
 import ./money { Amount, Money, SignedAmount }
-import ./movement { EarlierYears, Effect, Movement }
+import ./movement { Effect, Movement }
 import ./policy { Nature }
 import ./position { Position }
 import ./promises { Ledger }
 import ./refusal { Problem }
 import ./revision { CatchUp, Cause, Decision, Disposal, Reworked, Row }
 import ./terms { Terms }
+import ./years { Reach }
 
 part proofs/account
 
@@ -138,10 +139,9 @@ pub fn Account.review_postings(edit self) {
 
   due = @history.replay(@now)
   if @history.late_removal is some(event) {
-    was = @history.without_late_removal().earlier_years(@now)
-    @settle(:event(event.id), :late_removal, due, was)
+    @settle(@finding(:event(event.id), :late_removal), due)
   } else if due != @position {
-    @settle(:posted_charges, :error, due)
+    @settle(@finding(:posted_charges, :error), due)
   }
 }
 
@@ -201,22 +201,20 @@ fn Account.apply(edit self, event: Event) {
 
   if @history.standing_figures(event)?.salvage is some(salvage) { @clear_stranded_error(salvage) }
 
-  cause = Cause.event(event.id)
+  finding = @finding(:event(event.id), @history.nature_of(event))
   before = @position
-  nature = @history.nature_of(event)
-  was = if nature is :error { @history.earlier_years(@now) } else { none }
   proof later_event_keeps_charges(@ledger(), event, @opened, @now)
   @history.record(event, @now)
 
   // The event accounts for a stranded error before it, and for its own catch-up.
   prove @foreseen().entries_have_causes(@opened)
-  if event != @history.late_removal { @settle(cause, nature, @history.replay(@now), was) }
+  if event != @history.late_removal { @settle(finding, @history.replay(@now)) }
   prove @foreseen().entries_have_causes(@opened)  // This shortens the search.
 
   if event.change is :removal(removal) {
-    @write_off(cause, removal.proceeds)
+    @write_off(finding.cause, removal.proceeds)
   } else if @history.removed is not none {
-    @adjust_gain(cause, before, was)
+    @adjust_gain(finding, before)
   }
 }
 
@@ -225,19 +223,22 @@ fn Account.apply(edit self, event: Event) {
 fn Account.clear_stranded_error(edit self, salvage: Amount) {
   due = @history.replay(@now)
   if @position.book_value() < min(salvage, due.book_value()) {
-    @settle(:posted_charges, :stranded_error, due)
+    @settle(@finding(:posted_charges, :stranded_error), due)
   }
 }
 
-// Takes up the terms of `due`, and catches up with its depreciation if the policy says so. If the
-// cause can change earlier years, `was` is how they stood without it.
-fn Account.settle(
-  edit self,
-  cause: Cause,
-  nature: Nature,
-  due: Position,
-  was: EarlierYears? = none,
-) {
+// Something to settle: a new event, or a difference in the posted charges.
+data Finding { cause: Cause, nature: Nature, reach: Reach }
+
+// An event's finding has to be made before the event is recorded.
+fn Account.finding(self, take cause: Cause, nature: Nature) -> Finding {
+  reach = years.reach_of(cause, nature, @history, @now)
+  Finding { cause, nature, reach }
+}
+
+// Takes up the terms of `due`, and catches up with its depreciation if the policy says so.
+fn Account.settle(edit self, finding: Finding, due: Position) {
+  Finding { cause, nature, reach } = finding
   added_cost = due.terms.cost - @position.terms.cost
   if added_cost != 0 { @movements.push(@movement(cause, :cost(added_cost))) }
 
@@ -258,7 +259,7 @@ fn Account.settle(
 
   // With nothing to catch up, the journal may still have to move money between the years.
   if reason.treatment is :future_only { amount = 0 }
-  earlier = @years_to_restate(nature, amount, was)
+  earlier = years.to_catch_up(amount, reach, @history, @now)
   if amount != 0 or earlier is not none {
     @movements.push(@movement(cause, :catch_up(amount, earlier)))
   }
@@ -271,36 +272,21 @@ fn Account.settle(
   }
 }
 
-// A catch-up needs an earlier part if it's material, or if the change in earlier years is.
-fn Account.years_to_restate(
-  self,
-  nature: Nature,
-  amount: Money,
-  was: EarlierYears?,
-) -> EarlierYears? {
-  if nature is not :future_credit and @history.policy.is_material_change(amount) {
-    return @history.earlier_years(@now)
-  }
-
-  before = try was
-  after = try @history.earlier_years(@now)
-  if @history.policy.is_material_change(after.due - before.due) { after } else { none }
-}
-
 fn Account.write_off(edit self, cause: Cause, proceeds: Amount) {
   entry = @disposal(cause, @position.terms.cost, @position.depreciation, proceeds)
-  @movements.push(@movement(cause, :disposal(entry, @retained_gain(proceeds))))
+  retained = years.retained_gain(proceeds, @history, @now)
+  @movements.push(@movement(cause, :disposal(entry, retained)))
   @disposals.push(entry)
 }
 
 // The book value is already written off, so a change in it changes the gain. Even with no change,
 // an error can move some of the gain between years.
-fn Account.adjust_gain(edit self, cause: Cause, before: Position, was: EarlierYears?) {
+fn Account.adjust_gain(edit self, finding: Finding, before: Position) {
   cost = @position.terms.cost - before.terms.cost
   depreciation = @position.depreciation - before.depreciation
-  entry = @disposal(cause, cost, depreciation, 0)
-  retained = if was is some(earlier) { @retained_gain(earlier.book_value) } else { 0 }
-  @movements.push(@movement(cause, :disposal(entry, retained)))
+  entry = @disposal(finding.cause, cost, depreciation, 0)
+  retained = years.retained_adjustment(finding.reach, @history, @now)
+  @movements.push(@movement(finding.cause, :disposal(entry, retained)))
   if cost != 0 or depreciation != 0 { @disposals.push(entry) }
 }
 
@@ -313,15 +299,6 @@ fn Account.disposal(
 ) -> Disposal {
   gain = proceeds - (cost - depreciation)
   Disposal { cause, month: month_of(@now), cost, depreciation, proceeds, gain }
-}
-
-// What goes to retained earnings, if the removal is dated before this year. That's the gain of
-// `amount` over the book value as the year began, so it leaves out this year's credits.
-fn Account.retained_gain(self, amount: Money) -> Money {
-  earlier = @history.earlier_years(@now) else return 0
-  gain = amount - earlier.book_value
-  is_removed_earlier = @history.removed is some(removed) and removed < earlier.year_start
-  if is_removed_earlier and @history.policy.is_material(gain) { gain } else { 0 }
 }
 
 fn Account.movement(self, cause: Cause, take effect: Effect) -> Movement {

@@ -3,10 +3,11 @@ import time { YearMonth }
 import ./book { Component, Posting, may_hide_a_total }
 import ./calendar { Period, period_of }
 import ./journal { Entry, Kind, LedgerAccount }
-import ./money { Money, SignedAmount, max_amount }
-import ./movement { EarlierYears, Figure, Movement }
+import ./money { Money, SignedAmount }
+import ./movement { Figure, Movement }
 import ./policy { Policy }
 import ./refusal { Problem }
+import ./years { EarlierYears }
 
 pub type Card {
   policy: Policy,
@@ -80,18 +81,9 @@ fn Card.depreciate(
 
 // A catch-up's earlier part, or 0 if it needs none or that's immaterial.
 fn Card.retained_part(self, earlier: EarlierYears?) -> SignedAmount {
-  EarlierYears { year_start, due, .. } = earlier else return 0
-  if may_hide_a_total(@component.posted, @started, year_start) { fail Problem.hidden_total }
-
-  // Only the total of all the postings is known to fit in 64 bits.
-  var cents = i128(due.units)
-  for posting in @component.posted {
-    if posting.counts_before(year_start) { cents -= posting.amount.units }
-  }
-
-  if cents.abs() > max_amount.units { fail Problem.too_much_to_post }
-  part = Money.units(Int(cents))
-  if @policy.is_material(part) { part } else { 0 }
+  needed = earlier else return 0
+  if may_hide_a_total(@component.posted, @started, needed.year_start) { fail Problem.hidden_total }
+  years.retained_catch_up(needed, @component.posted, @policy)
 }
 
 // The next run has to be able to read each posting, and to add them up.

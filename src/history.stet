@@ -2,7 +2,6 @@
 import ./book { Estimable, Estimate, Event }
 import ./calendar { Period, period_of }
 import ./money { Amount, Money }
-import ./movement { EarlierYears }
 import ./policy { Nature, Policy }
 import ./position { Position }
 import ./promises { Outlook }
@@ -189,12 +188,10 @@ pub fn History.replay(self, until: Period) -> Position {
   position
 }
 
-// The years before the one that has `now`, if the policy has years. A credit for the future counts
-// for the period that it's booked in, and so does what it takes back, so this year's are left out.
-pub fn History.earlier_years(self, now: Period) -> EarlierYears? {
-  year_start = try @policy.year_start(now)
-  position = @replay_steps(@steps.count(step => step.from < year_start), year_start)
-  EarlierYears { year_start, due: position.depreciation, book_value: position.book_value() }
+// Where the component should have stood as `period` began, going by the errors that are known now.
+// The estimates and the credits for the future that are booked from then on are left out.
+pub fn History.position_before(self, period: Period) -> Position {
+  @replay_steps(@steps.count(step => step.from < period), period)
 }
 
 // Replays the first `count` steps. A credit that's an error counts wherever it comes.

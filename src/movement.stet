@@ -4,6 +4,7 @@ import time { YearMonth }
 import ./calendar { Period, period_of }
 import ./money { Amount, Money }
 import ./revision { Disposal }
+import ./years { EarlierYears }
 
 pub data Movement { month: YearMonth, event: Text?, effect: Effect }
 
@@ -21,9 +22,6 @@ pub type Effect =
   | disposal(entry: Disposal, retained: Money)       // That much of the gain is for earlier years.
   | charge(Amount)
   | corrected_start(Period)  // This has no entry, but changes what the postings may hide.
-
-// What was due before this year, and the book value that this left, as known at some moment.
-pub data EarlierYears { year_start: Period, due: Money, book_value: Money }
 
 // The figures that a movement can change. Only claims use these.
 pub type Figure = cost | depreciation | posted

@@ -49,11 +49,6 @@ pub fn Policy.is_credit_an_error(self, age: Int) -> Bool {
 
 pub fn Policy.is_material(self, amount: Money) -> Bool { amount.abs() >= @materiality }
 
-// Nil is no change, even under a materiality of 0.
-pub fn Policy.is_material_change(self, amount: Money) -> Bool {
-  amount != 0 and @is_material(amount)
-}
-
 // The first period of the financial year that has `period`. The calendar's first year may be short.
 pub fn Policy.year_start(self, period: Period) -> Period? {
   month = try @year_starts
@@ -62,7 +57,8 @@ pub fn Policy.year_start(self, period: Period) -> Period? {
 
 // `misstatement` is the depreciation that's due so far, less what's been charged. `can_spread` says
 // whether the schedule could still end on the salvage value if that were left alone. It can't after
-// a removal, so there materiality doesn't come into it.
+// a removal, so there materiality doesn't come into it. Under a materiality of 0, every error
+// corrects history, even one that misstates nothing.
 pub fn Policy.judge(self, nature: Nature, misstatement: Money, can_spread: Bool) -> Reason {
   claim if nature is :estimate { result.treatment is :future_only }
   claim if nature is :error and can_spread {
