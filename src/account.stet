@@ -4,7 +4,7 @@ import ./calendar { Period, month_of, period_count, period_of }
 import ./history { History }
 import ./money { Amount, Money, SignedAmount }
 import ./movement { Effect, Movement }
-import ./policy { Nature }
+import ./policy { Nature, Reason }
 import ./position { Position }
 import ./promises { Ledger }
 import ./refusal { Problem }
@@ -238,33 +238,47 @@ fn Account.finding(self, take cause: Cause, nature: Nature) -> Finding {
 
 // Takes up the terms of `due`, and catches up with its depreciation if the policy says so.
 fn Account.settle(edit self, finding: Finding, due: Position) {
-  Finding { cause, nature, reach } = finding
-  added_cost = due.terms.cost - @position.terms.cost
-  if added_cost != 0 { @movements.push(@movement(cause, :cost(added_cost))) }
+  @take_up_terms(finding.cause, due.terms)
+  @book_verdict(finding, @judge(finding.nature, due))
+}
 
-  @position.terms = due.terms
-  month = month_of(@now)
-  charged = @position.depreciation
+fn Account.take_up_terms(edit self, cause: Cause, terms: Terms) {
+  added_cost = terms.cost - @position.terms.cost
+  if added_cost != 0 { @movements.push(@movement(cause, :cost(added_cost))) }
+  @position.terms = terms
+}
+
+// How a finding is treated, and how much is caught up for it.
+type Verdict { reason: Reason, amount: Money }
+  claim @amount == 0 or @reason.treatment is :corrects_history
+
+fn Account.judge(self, nature: Nature, due: Position) -> Verdict {
+  policy = @history.policy
   is_in_service = @history.stop() is none
 
   // What was due can be past a salvage value that's been estimated since. A small error belongs to
   // the future, so it stops at that value as the schedule does.
-  var amount = due.depreciation - charged
-  if is_in_service and amount < @history.policy.materiality {
-    amount = min(amount, @position.remaining())
-  }
+  var amount = due.depreciation - @position.depreciation
+  if is_in_service and amount < policy.materiality { amount = min(amount, @position.remaining()) }
 
-  reason = @history.policy.judge(nature, amount, is_in_service and @position.can_finish(@now))
+  reason = policy.judge(nature, amount, is_in_service and @position.can_finish(@now))
+  Verdict { reason, amount: if reason.treatment is :future_only { 0 } else { amount } }
+}
+
+fn Account.book_verdict(edit self, finding: Finding, verdict: Verdict) {
+  Verdict { reason, amount } = verdict
+  cause = finding.cause
+  month = month_of(@now)
   @decisions.push(Decision { cause, month, treatment: reason.treatment, reason })
 
   // With nothing to catch up, the journal may still have to move money between the years.
-  if reason.treatment is :future_only { amount = 0 }
-  earlier = years.to_catch_up(amount, reach, @history, @now)
+  earlier = years.to_catch_up(amount, finding.reach, @history, @now)
   if amount != 0 or earlier is not none {
     @movements.push(@movement(cause, :catch_up(amount, earlier)))
   }
 
   if amount != 0 {
+    charged = @position.depreciation
     entry = CatchUp { cause, month, charged, due: charged + amount, amount }
     proof later_catch_up_keeps_rows(@ledger(), entry)
     @catch_ups.push(entry)
