@@ -163,9 +163,6 @@ pub fn Account.book(edit self, event: Event) {
 
   @advance(event.booking_period(@opened))
   @apply(event)
-  if event.corrected_start() is some(start) {
-    @movements.push(@movement(:event(event.id), :corrected_start(start)))
-  }
 }
 
 fn Account.apply(edit self, event: Event) {
@@ -271,10 +268,11 @@ fn Account.book_verdict(edit self, finding: Finding, verdict: Verdict) {
   month = month_of(@now)
   @decisions.push(Decision { cause, month, treatment: reason.treatment, reason })
 
-  // With nothing to catch up, the journal may still have to move money between the years.
-  earlier = years.to_catch_up(amount, finding.reach, @history, @now)
-  if amount != 0 or earlier is not none {
-    @movements.push(@movement(cause, :catch_up(amount, earlier)))
+  // Even with nothing to catch up, a cause that reaches earlier years matters to a close. It may
+  // move money between the years, or move the start back into them.
+  if amount != 0 or finding.reach is not :this_year {
+    earlier = years.to_catch_up(amount, finding.reach, @history, @now)
+    @movements.push(@movement(cause, :catch_up(amount, earlier, @position.terms.start)))
   }
 
   if amount != 0 {

@@ -44,14 +44,6 @@ pub data Component {
   posted: List<Posting> = [],
 }
 
-// Whether some of a component's postings may be for the years before `year_start`, though none says
-// so. `started` is the earliest start that it was first recorded with or has been corrected to.
-pub fn may_hide_a_total(postings: [Posting], started: Period, year_start: Period) -> Bool {
-  started < year_start
-    and not postings.is_empty()
-    and not postings.any(posting => posting.counts_before(year_start))
-}
-
 // Depreciation that's in the ledger. A month may have several postings, and one posting may bring
 // forward the total of many months.
 pub data Posting {
@@ -141,11 +133,6 @@ pub fn Event.booking_period(self, open: Period) -> Period {
 // A removal that happened in a closed month, and hasn't been booked yet.
 pub fn Event.is_late_removal(self, open: Period) -> Bool {
   @change is :removal(_) and @booked_in is none and period_of(@month) < open
-}
-
-pub fn Event.corrected_start(self) -> Period? {
-  :correction(correction) = @change else return none
-  period_of(try correction.start)
 }
 
 pub spec fn Event.is_new(self) -> Bool { @booked_in is none }

@@ -1,20 +1,21 @@
 // One component's entries and postings, kept up together as its months are closed.
 import time { YearMonth }
-import ./book { Component, Posting, may_hide_a_total }
-import ./calendar { Period, period_of }
+import ./book { Component, Posting }
+import ./calendar { period_of }
+import ./hidden_total { Watch }
 import ./journal { Entry, Kind, LedgerAccount }
 import ./money { Money, SignedAmount }
 import ./movement { Figure, Movement }
 import ./policy { Policy }
 import ./refusal { Problem }
-import ./years { EarlierYears }
+import ./years
 
 pub type Card {
   policy: Policy,
   asset: Text,
   pub readonly component: Component,  // With the postings for the entries below.
   posted: Money,                      // The total of its postings.
-  pub readonly started: Period,       // The earliest start that's been booked for it.
+  pub readonly watch: Watch,
   pub readonly entries: List<Entry> = [],
 }
   claim every entry in @entries { entry.balances() }
@@ -24,9 +25,9 @@ pub fn Card.new(
   asset: Str,
   take component: Component,
   posted: Money,
-  started: Period,
+  watch: Watch,
 ) -> Card {
-  Card { policy, asset, component, posted, started }
+  Card { policy, asset, component, posted, watch }
 }
 
 pub spec fn Card.figure(self, figure: Figure) -> Money {
@@ -50,7 +51,11 @@ pub fn Card.enter(edit self, movement: Movement) {
   match movement.effect {
     :cost(amount) => @add_entry(movement, :cost, [(:cost, amount), (:clearing, -amount)])
     :charge(amount) => @depreciate(movement, :charge, amount, 0)
-    :catch_up(amount, earlier) => @depreciate(movement, :catch_up, amount, @retained_part(earlier))
+    :catch_up(amount, earlier, start) => {
+      @watch.note_start(start)
+      retained = years.retained_catch_up(earlier, @component.posted, @watch, @policy)
+      @depreciate(movement, :catch_up, amount, retained)
+    }
     :disposal(disposal, retained) => @add_entry(movement, :disposal, [
       (:accumulated_depreciation, disposal.depreciation),
       (:clearing, disposal.proceeds),
@@ -58,7 +63,6 @@ pub fn Card.enter(edit self, movement: Movement) {
       (:gain_or_loss, retained - disposal.gain),
       (:cost, -disposal.cost),
     ])
-    :corrected_start(start) => @correct_start(movement.month, start)
   }
 }
 
@@ -72,18 +76,15 @@ fn Card.depreciate(
 ) {
   @post(movement.month, retained, earlier_years: true)
   @post(movement.month, amount - retained)
+  if @policy.year_start(period_of(movement.month)) is some(year_start) {
+    @watch.keep_out_of_doubt(edit @component.posted, year_start)
+  }
+
   @add_entry(movement, kind, [
     (:retained_earnings, retained),
     (:expense, amount - retained),
     (:accumulated_depreciation, -amount),
   ])
-}
-
-// A catch-up's earlier part, or 0 if it needs none or that's immaterial.
-fn Card.retained_part(self, earlier: EarlierYears?) -> SignedAmount {
-  needed = earlier else return 0
-  if may_hide_a_total(@component.posted, @started, needed.year_start) { fail Problem.hidden_total }
-  years.retained_catch_up(needed, @component.posted, @policy)
 }
 
 // The next run has to be able to read each posting, and to add them up.
@@ -93,29 +94,6 @@ fn Card.post(edit self, month: YearMonth, change: Money, earlier_years: Bool = f
   amount = SignedAmount.of(change) else fail Problem.too_much_to_post
   @posted = SignedAmount.of(@posted + amount) else fail Problem.too_much_to_post
   @component.posted.push(Posting { month, amount, earlier_years })
-
-  // Having no postings showed that nothing was charged in earlier years. A first one would hide
-  // that from a later catch-up, so it's said outright.
-  if @component.posted.size == 1 and @may_hide_a_total_in(month) { @post_zero() }
-}
-
-// A start in this year showed that nothing was charged in earlier ones. If that's moved back, it's
-// said outright, so that the next run isn't refused.
-fn Card.correct_start(edit self, month: YearMonth, start: Period) {
-  was_in_doubt = @may_hide_a_total_in(month)
-  @started = min(@started, start)
-  if not was_in_doubt and @may_hide_a_total_in(month) { @post_zero() }
-}
-
-fn Card.may_hide_a_total_in(self, month: YearMonth) -> Bool {
-  @policy.year_start(period_of(month)) is some(year_start)
-    and may_hide_a_total(@component.posted, @started, year_start)
-}
-
-// Puts a 0 for earlier years before the first posting, and in its month.
-fn Card.post_zero(edit self) {
-  month = @component.posted[0].month
-  @component.posted.insert(0, Posting { month, amount: 0, earlier_years: true })
 }
 
 fn Card.add_entry(edit self, movement: Movement, kind: Kind, amounts: [(LedgerAccount, Money)]) {

@@ -4,6 +4,7 @@ import ./book { Book, Component, Posting }
 import ./calendar { Period, month_of, period_of }
 import ./card { Card }
 import ./depreciation { Worked }
+import ./hidden_total { Watch }
 import ./journal { Entry, Journal }
 import ./merging
 import ./money { Money }
@@ -55,7 +56,7 @@ pub fn close(book: Book, through: YearMonth) -> Closing {
       all_worked[at],
       copy arrivals.get(name),
       book.policy,
-      proof_only(open),
+      open,
       through,
     ) catch problem {
       fail Refusal { subject: :component(record.asset, record.component.id), problem }
@@ -77,7 +78,7 @@ fn fill_card(
   worked: Worked,
   take arrival: Movement?,
   policy: Policy,
-  open: ProofOnly<Int>,
+  open: Period,
   through: YearMonth,
 ) -> Card {
   spec last = period_of(through)
@@ -106,13 +107,8 @@ fn fill_card(
     every entry in result.entries { entry.is_dated(open, through) }
   }
 
-  var card = Card.new(
-    policy,
-    record.asset,
-    record.component,
-    worked.reworked.posted,
-    record.earliest_start(),
-  )
+  watch = Watch.new(record, policy, open)
+  var card = Card.new(policy, record.asset, record.component, worked.reworked.posted, watch)
   spec blank = card
   movements = movements_through(worked, arrival, through)
   for at, movement in movements {
@@ -136,7 +132,7 @@ fn next_postings(card: Card, policy: Policy, through: YearMonth) -> List<Posting
   claim merging.sum_of(result) == merging.sum_of(card.component.posted)
 
   if not policy.merge_postings { return card.component.posted }
-  merging.merged(card.component.posted, card.started, next_year_start(policy, through))
+  merging.merged(card.component.posted, card.watch.started, next_year_start(policy, through))
 }
 
 // The start of the next open month's year. The calendar's last month has no month after it.

@@ -1,7 +1,8 @@
 // Merges a component's postings into as few totals as a later close needs.
 import time { YearMonth }
-import ./book { Posting, may_hide_a_total }
+import ./book { Posting }
 import ./calendar { Period, period_of }
+import ./hidden_total { may_hide_a_total }
 import ./money { Money, SignedAmount, max_amount }
 
 // What the postings add up to, in cents.

@@ -1,7 +1,7 @@
 // What a revision does to a component's figures, one step at a time. A journal needs the steps in
 // their order, and the changes of cost, and a revision reports neither.
 import time { YearMonth }
-import ./calendar { Period, period_of }
+import ./calendar { period_of }
 import ./money { Amount, Money }
 import ./revision { Disposal }
 import ./years { EarlierYears }
@@ -16,12 +16,13 @@ pub spec fn Movement.adds_up(self) -> Bool {
   entry.gain == entry.proceeds - entry.cost + entry.depreciation
 }
 
+// A catch-up has `earlier` if it needs a part for those years. Its `start` is the component's, as
+// it was known when the catch-up was worked out.
 pub type Effect =
-  | cost(Money)                                      // A negative amount lowers the cost.
-  | catch_up(amount: Money, earlier: EarlierYears?)  // It has `earlier` if it needs that part.
-  | disposal(entry: Disposal, retained: Money)       // That much of the gain is for earlier years.
+  | cost(Money)  // A negative amount lowers the cost.
+  | catch_up(amount: Money, earlier: EarlierYears?, start: YearMonth)
+  | disposal(entry: Disposal, retained: Money)  // That much of the gain is for earlier years.
   | charge(Amount)
-  | corrected_start(Period)  // This has no entry, but changes what the postings may hide.
 
 // The figures that a movement can change. Only claims use these.
 pub type Figure = cost | depreciation | posted
@@ -29,9 +30,8 @@ pub type Figure = cost | depreciation | posted
 pub spec fn Movement.change_in(self, figure: Figure) -> Money {
   match @effect {
     :cost(amount) => if figure is :cost { amount } else { 0 }
-    :catch_up(amount, _) => if figure is :cost { 0 } else { amount }
+    :catch_up(amount, _, _) => if figure is :cost { 0 } else { amount }
     :charge(amount) => if figure is :cost { 0 } else { Money(amount) }
-    :corrected_start(_) => 0
     :disposal(entry, _) => match figure {
       :cost => -entry.cost
       :depreciation => -entry.depreciation

@@ -11,16 +11,6 @@ pub data Record {
   new_events: List<Event> = [],
 }
 
-// The earliest start under which the component can have been charged.
-pub fn Record.earliest_start(self) -> Period {
-  var earliest = period_of(@component.terms.start)
-  for event in @booked_events {
-    if event.corrected_start() is some(start) { earliest = min(earliest, start) }
-  }
-
-  earliest
-}
-
 pub spec fn Record.events(self) -> [Event] { @booked_events + @new_events }
 
 pub spec fn Record.is_split(self) -> Bool {

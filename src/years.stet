@@ -5,6 +5,7 @@
 // and how much of a gain is theirs. A close then sets what was due against what's been posted.
 import ./book { Posting }
 import ./calendar { Period }
+import ./hidden_total { Watch }
 import ./history { History }
 import ./money { Amount, Money, SignedAmount, max_amount }
 import ./policy { Nature, Policy }
@@ -65,13 +66,17 @@ pub fn to_catch_up(amount: Money, reach: Reach, history: History, now: Period) -
   }
 }
 
-// What a catch-up sends to retained earnings: what was due in its earlier years, less what's been
-// posted for them.
+// What a catch-up sends to retained earnings: what was due in the years that it has a part for,
+// less what's been posted for them. It's refused if the postings may not show that.
 pub fn retained_catch_up(
-  earlier: EarlierYears,
+  years: EarlierYears?,
   postings: [Posting],
+  watch: Watch,
   policy: Policy,
 ) -> SignedAmount {
+  earlier = years else return 0
+  watch.refuse_if_in_doubt(earlier.year_start)
+
   // Only the total of all the postings is known to fit in 64 bits.
   var cents = i128(earlier.due.units)
   for posting in postings {
