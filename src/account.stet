@@ -187,6 +187,7 @@ fn Account.apply(edit self, event: Event) {
   }
 
   claim if succeeds { @keeps_to_salvage(old @position) }
+  claim if succeeds and (old self).is_on_course() { @is_on_course() }
 
   // A removal's gain is its proceeds, less the book value.
   claim if succeeds and event.change is :removal(removal) {
