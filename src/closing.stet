@@ -62,8 +62,8 @@ pub fn close(book: Book, through: YearMonth) -> Closing {
       fail Refusal { subject: :component(record.asset, record.component.id), problem }
     }
 
-    entries.extend(card.entries)
     postings[name] = next_postings(card, book.policy, through)
+    entries.append(card.entries)
   }
 
   entries.sort_by_int(entry => period_of(entry.month))
