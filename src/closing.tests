@@ -1,7 +1,10 @@
 import json
 import time
 import ./book { Change, Correction, Credit, Estimate, Removal }
-import ./helpers { and_then, depot, is_accepted, month, one_year, postings }
+import ./helpers {
+  and_then, credit, depot, first_component, is_accepted, month, one_year, postings, replacement,
+  sale, true_cost, true_life, true_start,
+}
 import ./money { Amount, SignedAmount, max_amount }
 import ./policy { Policy }
 import ./stories { Months }
@@ -16,21 +19,6 @@ fn Entry.summary(self) -> Text {
 
 fn entries(book: Book, through: Str) -> List<Text> {
   close(book, month(through)).journal.entries.map(entry => entry.summary())
-}
-
-fn true_cost(cost: Amount) -> Change { :correction(Correction { cost }) }
-
-fn true_life(life_months: Life) -> Change { :correction(Correction { life_months }) }
-
-fn true_start(start: Str) -> Change { :correction(Correction { start: month(start) }) }
-
-fn credit(amount: Amount) -> Change { :supplier_credit(Credit { amount }) }
-
-fn sale(proceeds: Amount) -> Change { :removal(Removal { proceeds }) }
-
-fn replacement(start: Str) -> Change {
-  terms = Terms { ..one_year(), cost: 2400, start: month(start) }
-  :removal(Removal { replacement: Component { id: "new", terms } })
 }
 
 const example_json: Str = embed "../examples/depot.json"
@@ -109,16 +97,16 @@ test "a month's entries go as the revision books them" {
 test "a replacement's cost comes when its removal is booked, whenever it starts" {
   late = and_then(depot(posted: postings(4, 100)), "2026-05", replacement("2026-05"))
   expect entries(late, "2026-07")[1..] == [
-    "2026-07 new cost for E1: cost 2400, clearing -2400",
-    "2026-07 new catch_up: expense 400, accumulated_depreciation -400",
-    "2026-07 new charge: expense 200, accumulated_depreciation -200",
+    "2026-07 new roof cost for E1: cost 2400, clearing -2400",
+    "2026-07 new roof catch_up: expense 400, accumulated_depreciation -400",
+    "2026-07 new roof charge: expense 200, accumulated_depreciation -200",
   ]
 
   early = and_then(depot(), "2026-08", replacement("2026-07"))
-  expect entries(early, "2026-08").filter(entry => entry.contains(" new ")) == [
-    "2026-07 new charge: expense 200, accumulated_depreciation -200",
-    "2026-08 new cost for E1: cost 2400, clearing -2400",
-    "2026-08 new charge: expense 200, accumulated_depreciation -200",
+  expect entries(early, "2026-08").filter(entry => entry.contains(" new roof ")) == [
+    "2026-07 new roof charge: expense 200, accumulated_depreciation -200",
+    "2026-08 new roof cost for E1: cost 2400, clearing -2400",
+    "2026-08 new roof charge: expense 200, accumulated_depreciation -200",
   ]
 }
 
@@ -144,7 +132,7 @@ test "the example's next book" {
 test "the next book is the same but for what's booked, and later events stay forecasts" {
   var expected = example()
   expected.closed_through = month("2027-01")
-  expected.assets[0].components[0].posted.push(posting("2027-01", 400))
+  first_component(edit expected).posted.push(posting("2027-01", 400))
   expected.assets[0].components[1].posted += [posting("2027-01", -600), posting("2027-01", 300)]
   expected.events[0].booked_in = month("2027-01")
   expected.events[1].booked_in = month("2027-01")
@@ -156,7 +144,7 @@ test "a replacement keeps its postings while its removal is a forecast, and cost
   expect july.events[0].booked_in is none
   expect depreciation.revise(july).components[1].posted == 200
   expect entries(closed(july, "2026-08"), "2026-09")
-    == ["2026-09 new charge: expense 200, accumulated_depreciation -200"]
+    == ["2026-09 new roof charge: expense 200, accumulated_depreciation -200"]
 }
 
 test "a close is refused if the next book couldn't hold its postings" {
@@ -215,7 +203,7 @@ test "a catch-up's earlier part goes to retained earnings" {
 
 test "a part that went to retained earnings counts for the years before" {
   next = closed(four_years_wrong(), "2027-04")
-  expect next.assets[0].components[0].posted[2..] == [
+  expect first_component(next).posted[2..] == [
     Posting { ..posting("2027-04", 12_000), earlier_years: true },
     posting("2027-04", 750),
     posting("2027-04", 1250),
@@ -390,12 +378,12 @@ test "a replacement that's reported late has its own earlier part, for no event"
   var book = sold_in("2026-10", 5000)
   terms = Terms { ..one_year(), cost: 24_000, start: month("2026-10"), life_months: 24 }
   book.events[0].change =
-    :removal(Removal { proceeds: 5000, replacement: Component { id: "new", terms } })
+    :removal(Removal { proceeds: 5000, replacement: Component { id: "new roof", terms } })
   expect entries(book, "2027-03")
     == entries(sold_in("2026-10", 5000), "2027-03") + [
-      "2027-03 new cost for E1: cost 24000, clearing -24000",
-      "2027-03 new catch_up: retained_earnings 3000, expense 2000, accumulated_depreciation -5000",
-      "2027-03 new charge: expense 1000, accumulated_depreciation -1000",
+      "2027-03 new roof cost for E1: cost 24000, clearing -24000",
+      "2027-03 new roof catch_up: retained_earnings 3000, expense 2000, accumulated_depreciation -5000",
+      "2027-03 new roof charge: expense 1000, accumulated_depreciation -1000",
     ]
 }
 
@@ -464,7 +452,7 @@ test "a gain or a loss is an earlier year's if it's material and the removal is 
 
   // A year that starts in October needs the postings split there.
   var split = sold_in("2026-10", 0)
-  split.assets[0].components[0].posted = [posting("2026-09", 4500), posting("2027-02", 2500)]
+  first_component(edit split).posted = [posting("2026-09", 4500), posting("2027-02", 2500)]
   expect not is_retained(with_year(split, each(10, none)), "2027-03")
 }
 
@@ -666,7 +654,7 @@ test "a component with no postings isn't refused, even after a close has given i
 
   january = closed(book, "2027-01")
   expect entries(book, "2027-01") + entries(january, "2027-03") == entries(book, "2027-03")
-  expect january.assets[0].components[0].posted
+  expect first_component(january).posted
     == [Posting { ..posting("2027-01", 0), earlier_years: true }, posting("2027-01", 50)]
 }
 
@@ -699,7 +687,7 @@ test "what an old estimate overcharged is a difference in the postings" {
   var book = after_september("2026-03", Estimate { life_months: 12 })
   book.closed_through = month("2027-01")
   book.events[1].booked_in = month("2027-01")
-  book.assets[0].components[0].posted.push(posting("2027-01", 7384.60))
+  first_component(edit book).posted.push(posting("2027-01", 7384.60))
   expect entries(book, "2027-02") == [
     "2027-02 roof catch_up: accumulated_depreciation 7230.75, expense -7230.75",
     "2027-02 roof charge: expense 153.85, accumulated_depreciation -153.85",

@@ -1,5 +1,6 @@
 import ./helpers {
-  and_then, catch_ups, charges, depot, gains, month, one_year, postings, reasons, roof,
+  and_then, catch_ups, charges, credit, depot, gains, month, one_year, postings, reasons,
+  replacement, roof, sale, true_cost, true_life, true_start,
 }
 import ./book { Change, Component, Correction, Credit, Estimate, Posting, Removal }
 import ./money { Amount, SignedAmount, max_amount }
@@ -220,8 +221,6 @@ test "an event that makes no sense is refused" {
 
 // Corrections
 
-fn true_cost(cost: Amount) -> Change { :correction(Correction { cost }) }
-
 test "a corrected cost is caught up, and the schedule is the one that it would have been" {
   reworked = roof(and_then(depot(), "2026-07", true_cost(1800)))
   expect reworked.catch_ups == [
@@ -232,14 +231,14 @@ test "a corrected cost is caught up, and the schedule is the one that it would h
 }
 
 test "the same life is caught up as an error, though it wouldn't be as an estimate" {
-  reworked = roof(and_then(depot(), "2026-07", :correction(Correction { life_months: 24 })))
+  reworked = roof(and_then(depot(), "2026-07", true_life(24)))
   expect catch_ups(reworked) == [-300] and charges(reworked) == [50; 18]
 }
 
 test "a start can be corrected either way" {
-  earlier = roof(and_then(depot(), "2026-07", :correction(Correction { start: month("2025-11") })))
+  earlier = roof(and_then(depot(), "2026-07", true_start("2025-11")))
   expect catch_ups(earlier) == [200] and charges(earlier) == [100; 4]
-  later = roof(and_then(depot(), "2026-07", :correction(Correction { start: month("2026-09") })))
+  later = roof(and_then(depot(), "2026-07", true_start("2026-09")))
   expect catch_ups(later) == [-600] and later.schedule[0].month == month("2026-09")
 }
 
@@ -266,13 +265,13 @@ test "a correction after the end of the life has only a catch-up" {
 test "a small correction doesn't take a finished component under its salvage value" {
   // With a life of 11 months, 654.54 was due before the estimate, and 610 has been charged in all.
   finished = and_then(depot(), "2026-07", new_salvage(590))
-  reworked = roof(and_then(finished, "2027-02", :correction(Correction { life_months: 11 })))
+  reworked = roof(and_then(finished, "2027-02", true_life(11)))
   expect reworked.catch_ups.is_empty() and reworked.final_book_value == 590
 }
 
 test "a material correction is caught up in full, even past a later salvage estimate" {
   finished = and_then(depot(), "2026-07", new_salvage(500))
-  reworked = roof(and_then(finished, "2027-02", :correction(Correction { life_months: 8 })))
+  reworked = roof(and_then(finished, "2027-02", true_life(8)))
   expect catch_ups(reworked) == [200] and reworked.final_book_value == 300
 }
 
@@ -295,8 +294,6 @@ test "a correction to terms that make no sense is refused, even after an estimat
 }
 
 // Supplier credits
-
-fn credit(amount: Amount) -> Change { :supplier_credit(Credit { amount }) }
 
 test "the policy decides whether a credit corrects history" {
   var book = and_then(depot(), "2026-07", credit(240))
@@ -322,14 +319,14 @@ test "the window goes by a credit's date, and not by when it's booked" {
 
 test "a corrected start moves the window, for a credit that came before the correction too" {
   // September is the ninth month as first recorded, and the eighth in truth.
-  true_start = Change.correction(Correction { start: month("2026-02") })
-  moved_in = roof(and_then(and_then(depot(), "2026-09", credit(240)), "2026-09", true_start))
+  moved_in =
+    roof(and_then(and_then(depot(), "2026-09", credit(240)), "2026-09", true_start("2026-02")))
   expect reasons(moved_in) == [:credit_for_future, :material_error]
   expect catch_ups(moved_in) == [-240] and charges(moved_in)[2..] == [80; 5]
 
   // August is the eighth month as first recorded, and the ninth in truth.
-  earlier = Change.correction(Correction { start: month("2025-12") })
-  moved_out = roof(and_then(and_then(depot(), "2026-08", credit(240)), "2026-08", earlier))
+  moved_out =
+    roof(and_then(and_then(depot(), "2026-08", credit(240)), "2026-08", true_start("2025-12")))
   expect catch_ups(moved_out) == [-140, 240] and charges(moved_out)[1..] == [40; 4]
 }
 
@@ -365,8 +362,6 @@ test "credits can't be more than the cost, or leave less than the salvage value"
 }
 
 // Removals
-
-fn sale(proceeds: Amount) -> Change { :removal(Removal { proceeds }) }
 
 test "a removal stops the charges, and writes off the book value" {
   reworked = roof(and_then(depot(), "2026-09", sale(450)))
@@ -453,19 +448,15 @@ test "a component is removed once, after its start, and then has no future to es
 
 test "a start can't be corrected to after the removal" {
   removed = and_then(depot(), "2026-07", sale(0))
-  same_month = and_then(removed, "2026-08", :correction(Correction { start: month("2026-07") }))
+  same_month = and_then(removed, "2026-08", true_start("2026-07"))
   expect catch_ups(roof(same_month)) == [-600]
-  expect revise(and_then(removed, "2026-08", :correction(Correction {
-    start: month("2026-08"),
-  }))) fails Refusal { subject: :event("E2"), problem: :removed_before_start }
+  expect revise(and_then(removed, "2026-08", true_start("2026-08"))) fails Refusal {
+    subject: :event("E2"),
+    problem: :removed_before_start,
+  }
 }
 
 // Replacements
-
-fn replacement(start: Str) -> Change {
-  terms = Terms { ..one_year(), cost: 2400, start: month(start) }
-  :removal(Removal { replacement: Component { id: "new roof", terms } })
-}
 
 test "a replacement starts its own schedule, and the rest of the asset continues" {
   var book = depot()

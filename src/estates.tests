@@ -6,7 +6,7 @@ import ./book { Asset, Book, Change, Component, Event, Posting }
 import ./calendar { period_of }
 import ./closing { Closing }
 import ./depreciation
-import ./helpers { is_accepted, roof }
+import ./helpers { first_component, is_accepted, roof }
 import ./journal { Entry, LedgerAccount }
 import ./money { Money }
 import ./refusal { Refusal }
@@ -23,12 +23,12 @@ data Part { alone: Book, is_replacement: Bool }
 
 fn Part.asset(self) -> Str { @alone.assets[0].id }
 
-fn Part.component(self) -> read Component { @alone.assets[0].components[0] }
+fn Part.component(self) -> read Component { first_component(@alone) }
 
 // Gives a story's book the ids that it has in the estate.
 fn named(take book: Book, asset: Str, component: Str) -> Book {
   book.assets[0].id = asset
-  book.assets[0].components[0].id = component
+  first_component(edit book).id = component
   for edit event in book.events {
     event = Event { ..event, id: "{asset}/{component}/{event.id}", asset, component }
   }
@@ -113,7 +113,7 @@ fn Estate.book(self) -> Book {
   tales = [(Origin.listed(:shop), @first.0, @first.1)] + @others.first_items(3)
   var parts = parts_of(tales.map(((origin, story, _)) => (origin, story)))
   for at, (_, _, layout) in tales {
-    edit component = parts[at].alone.assets[0].components[0]
+    edit component = first_component(edit parts[at].alone)
     component.posted = layout.postings(component.posted[0])
   }
 

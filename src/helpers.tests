@@ -1,13 +1,13 @@
 // Short ways to write the inputs of a test.
 import time { YearMonth }
-import ./book { Asset, Book, Change, Component, Event, Posting }
+import ./book { Asset, Book, Change, Component, Correction, Credit, Event, Posting, Removal }
 import ./calendar { Period, month_of, period_of }
 import ./depreciation
-import ./money { Money, SignedAmount }
+import ./money { Amount, Money, SignedAmount }
 import ./policy { Policy, Reason }
 import ./refusal { Refusal }
 import ./revision { Reworked }
-import ./terms { Terms }
+import ./terms { Life, Terms }
 
 pub fn month(text: Str) -> YearMonth { YearMonth.read(text) else panic("that isn't a month") }
 
@@ -32,6 +32,9 @@ pub fn depot(terms: Terms = one_year(), posted: List<Posting> = postings(6, 100)
   }
 }
 
+// The component that most tests are about, to read or to edit.
+pub fn first_component(book: Book) -> edit Component { book.assets[0].components[0] }
+
 // Adds an event about the roof. Events are named E1, E2 and so on.
 pub fn and_then(take book: Book, when: Str, change: Change) -> Book {
   id = "E{book.events.size + 1}"
@@ -39,10 +42,26 @@ pub fn and_then(take book: Book, when: Str, change: Change) -> Book {
   book
 }
 
+pub fn true_cost(cost: Amount) -> Change { :correction(Correction { cost }) }
+
+pub fn true_life(life_months: Life) -> Change { :correction(Correction { life_months }) }
+
+pub fn true_start(start: Str) -> Change { :correction(Correction { start: month(start) }) }
+
+pub fn credit(amount: Amount) -> Change { :supplier_credit(Credit { amount }) }
+
+pub fn sale(proceeds: Amount) -> Change { :removal(Removal { proceeds }) }
+
+// A new roof, which is charged 200.00 a month for a year.
+pub fn replacement(start: Str) -> Change {
+  terms = Terms { ..one_year(), cost: 2400, start: month(start) }
+  :removal(Removal { replacement: Component { id: "new roof", terms } })
+}
+
 // The same book with no error ever made: its corrections, and the credits that count as errors, are
 // in the terms from the first. Nothing is immaterial, so the postings are put right at once.
 pub fn recorded_rightly(take book: Book) -> Book {
-  edit terms = book.assets[0].components[0].terms
+  edit terms = first_component(edit book).terms
   for event in book.events {
     if event.change is :correction(correction) { terms = correction.applied_to(terms) }
   }

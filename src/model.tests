@@ -4,6 +4,7 @@ import time
 import ./book { Posting }
 import ./closing
 import ./depreciation
+import ./helpers { first_component }
 import ./journal { Entry, Kind, LedgerAccount }
 import ./money { Money }
 import ./refusal { Refusal }
@@ -413,8 +414,8 @@ test "the journal agrees with the model" (
   timeline = story.accepted(story.timeline())
   var book = story.book(timeline)
   book.policy.year_starts = year_starts
-  postings = layout.postings(book.assets[0].components[0].posted[0])
-  book.assets[0].components[0].posted = postings
+  postings = layout.postings(first_component(book).posted[0])
+  first_component(edit book).posted = postings
 
   first = calendar_month(0)
   posted = postings.map(posting => Charged {
@@ -446,7 +447,7 @@ test "the journal agrees with the model when events are reported late" (
   }
 
   var book = story.book(timeline)
-  book.assets[0].components[0].posted = []
+  first_component(edit book).posted = []
   book.policy.year_starts = year_starts
   book.policy.merge_postings = merge_postings
   expect expected_journal(story, timeline, [], year_starts, 59)
@@ -503,7 +504,7 @@ test "the merged postings agree with the model" (
   book.policy.year_starts = year_starts
   book.policy.materiality = 1_000_000
 
-  edit roof = book.assets[0].components[0]
+  edit roof = first_component(edit book)
   roof.terms.start = calendar_month(start)
   roof.terms.salvage = 0
   if each(false, true) { roof.terms.cost = 0 }
@@ -514,8 +515,8 @@ test "the merged postings agree with the model" (
   })
 
   through = 20 + each(1, months)
-  listed = closing.close(book, calendar_month(through)).next_book.assets[0].components[0].posted
+  listed = first_component(closing.close(book, calendar_month(through)).next_book).posted
   book.policy.merge_postings = true
-  expect closing.close(book, calendar_month(through)).next_book.assets[0].components[0].posted
+  expect first_component(closing.close(book, calendar_month(through)).next_book).posted
     == expected_totals(listed, start, year_start(through + 1, year_starts))
 }

@@ -2,7 +2,7 @@
 // as a bookkeeper would, and know nothing of how the figures are worked out.
 import time { YearMonth }
 import ./book { Book, Change, Estimate, Posting }
-import ./helpers { and_then, depot, gains, is_accepted, recorded_rightly, roof }
+import ./helpers { and_then, depot, first_component, gains, is_accepted, recorded_rightly, roof }
 import ./money { Amount, Money, SignedAmount }
 import ./policy { Policy }
 import ./revision { CatchUp, Cause, Reworked }
@@ -12,7 +12,7 @@ import ./terms { Method, Terms }
 // Posts what the revision says up to a month, closes that month, and marks the events as booked.
 fn closed_through(take book: Book, month: YearMonth) -> Book {
   reworked = roof(book)
-  edit posted = book.assets[0].components[0].posted
+  edit posted = first_component(edit book).posted
   for row in reworked.schedule {
     posted.push(Posting { month: row.month, amount: row.charge })
   }

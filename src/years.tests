@@ -3,7 +3,7 @@
 import time { YearMonth }
 import ./book { Book, Change, Correction, Posting }
 import ./closing { Closing }
-import ./helpers { and_then, is_accepted, recorded_rightly }
+import ./helpers { and_then, first_component, is_accepted, recorded_rightly }
 import ./journal { Entry, LedgerAccount }
 import ./money { Money }
 import ./refusal { Refusal }
@@ -14,7 +14,7 @@ import ./stories { Cents, Cost, Dated, Early, Figures, Gap, Layout, Months, Stor
 fn Story.new_book(self, timeline: [Dated], year_starts: time.Month, is_exact: Bool) -> Book {
   var book =
     Story { ..self, materiality: if is_exact { 0 } else { @materiality / 100 } }.book(timeline)
-  book.assets[0].components[0].posted = []
+  first_component(edit book).posted = []
   book.policy.year_starts = year_starts
   book
 }
@@ -155,7 +155,7 @@ test "with one total in place of its postings, a book has the same journal or is
 
   listed = and_true_cost(closing.close(book, calendar_month(last)).next_book, last + 1, cost)
   var totaled = copy listed
-  edit posted = totaled.assets[0].components[0].posted
+  edit posted = first_component(edit totaled).posted
   posted = [Posting { month: calendar_month(last), amount: posted.sum(posting => posting.amount) }]
 
   if try_close(totaled, last + 1) is some(closed) {
@@ -175,7 +175,7 @@ test "a start that's corrected on the way changes no journal or refusal of a clo
   story = Story { ..told, closed: min(told.closed, month) }
   last = max(month, story.closed + 1) + gap + 1
   var book = and_true_cost(story.book(story.with_true_start(start, month)), last, cost)
-  edit posted = book.assets[0].components[0].posted
+  edit posted = first_component(edit book).posted
   posted = layout.postings(posted[0])
   book.policy.year_starts = year_starts
   book.policy.merge_postings = each(false, true)
