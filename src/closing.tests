@@ -2,8 +2,8 @@ import json
 import time
 import ./book { Change, Correction, Credit, Estimate, Removal }
 import ./helpers {
-  and_then, credit, depot, first_component, is_accepted, month, one_year, postings, replacement,
-  sale, true_cost, true_life, true_start,
+  all_postings, and_then, credit, depot, first_component, is_accepted, month, one_year, postings,
+  replacement, sale, true_cost, true_life, true_start,
 }
 import ./money { Amount, SignedAmount, max_amount }
 import ./policy { Policy }
@@ -705,18 +705,6 @@ fn marked(when: Str, amount: SignedAmount) -> Posting {
   Posting { ..posting(when, amount), earlier_years: true }
 }
 
-// Each component's postings, followed by each replacement's.
-fn all_postings(book: Book) -> List<List<Posting>> {
-  var all = book.assets.flat_map(asset => asset.components.map(component => component.posted))
-  for event in book.events {
-    if event.change is :removal(removal) and removal.replacement is some(component) {
-      all.push(component.posted)
-    }
-  }
-
-  all
-}
-
 fn merged(book: Book, through: Str) -> List<Posting> {
   all_postings(closed(merging(book), through))[0]
 }
@@ -841,6 +829,12 @@ test "figures from the whole of their ranges close to a usable book or are refus
   expect is_accepted(closing.next_book) or through == month("9999-12")
 }
 
+// Amounts of any size are refused in many ways, so unlike `try_close`, this lets every refusal
+// pass.
+fn close_unless_refused(book: Book, through: Str) -> Closing? {
+  close(book, month(through)) catch Refusal(_) { none }
+}
+
 test "postings of any size merge to a usable book that closes as the listed one does" (
   amounts: List<(SignedAmount, Bool)>,
   cost: Amount,
@@ -854,16 +848,15 @@ test "postings of any size merge to a usable book that closes as the listed one 
 
   book = with_materiality(case(cost, "2026-01", 24, posted, "2027-01"), each(100, max_amount))
   for through in ["2027-02", "2027-12"] {
-    listed = outcome(book, through)
-    expect outcome(merging(book), through)?.journal == listed?.journal
+    listed = close_unless_refused(book, through)
+    expect close_unless_refused(merging(book), through)?.journal == listed?.journal
   }
 
-  february = outcome(merging(book), "2027-02")?.next_book else return
+  february = close_unless_refused(merging(book), "2027-02")?.next_book else return
   expect depreciation.revise(february) == depreciation.revise(closed(book, "2027-02"))
-  expect outcome(and_then(february, "2027-03", true_cost(0)), "2027-03")?.journal
-    == outcome(and_then(closed(book, "2027-02"), "2027-03", true_cost(0)), "2027-03")?.journal
-}
-
-fn outcome(book: Book, through: Str) -> Closing? {
-  close(book, month(through)) catch Refusal(_) { none }
+  expect close_unless_refused(and_then(february, "2027-03", true_cost(0)), "2027-03")?.journal
+    == close_unless_refused(
+      and_then(closed(book, "2027-02"), "2027-03", true_cost(0)),
+      "2027-03",
+    )?.journal
 }

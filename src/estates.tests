@@ -1,15 +1,13 @@
 // Generated books of several assets, components and replacements. Each component has a story of its
 // own, and has to come out just as it does in a book by itself, which is what the model checks.
-import json
-import time { YearMonth }
+import time
 import ./book { Asset, Book, Change, Component, Event, Posting }
 import ./calendar { period_of }
-import ./closing { Closing }
+import ./closing
 import ./depreciation
-import ./helpers { first_component, is_accepted, roof }
+import ./helpers { close_in_steps, first_component, months_on, roof, take_postings, try_close }
 import ./journal { Entry, LedgerAccount }
 import ./money { Money }
-import ./refusal { Refusal }
 import ./revision { Reworked }
 import ./stories { Cents, Dated, Figures, Layout, Months, Story }
 
@@ -122,15 +120,6 @@ fn Estate.book(self) -> Book {
   book
 }
 
-fn months_on(book: Book, count: Int) -> YearMonth {
-  book.closed_through.plus_months(count) else panic("stories end long before the calendar")
-}
-
-// Closes a book unless its postings may hide a total. The model checks when that is.
-fn try_close(book: Book, through: YearMonth) -> Closing? {
-  closing.close(book, through) catch Refusal { problem: :hidden_total, .. } { none }
-}
-
 test "closing in steps gives the same journal and the same book as closing at once" (
   estate: Estate,
   step: Months,
@@ -138,37 +127,7 @@ test "closing in steps gives the same journal and the same book as closing at on
 ) {
   book = estate.book()
   steps = each<List<Months>>([step] + more_steps.first_items(3), List.filled(step, 1))
-  at_once = try_close(book, months_on(book, steps.sum()))
-
-  var next = book, entries = List<Entry>()
-  for months in steps {
-    closed = try_close(next, months_on(next, months)) else {
-      expect at_once is none
-      return
-    }
-
-    entries += closed.journal.entries
-    next = json.decode_strict<Book>(json.encode(closed.next_book))
-  }
-
-  expect at_once?.journal.entries == entries
-  expect at_once?.next_book == next
-}
-
-// Takes out the postings of each component and replacement.
-fn take_postings(edit book: Book) -> List<List<Posting>> {
-  var all = List<List<Posting>>()
-  for edit asset in book.assets {
-    for edit component in asset.components { all.push(replace(edit component.posted, [])) }
-  }
-
-  for edit event in book.events {
-    if edit event.change is :removal(removal) and edit removal.replacement is some(component) {
-      all.push(replace(edit component.posted, []))
-    }
-  }
-
-  all
+  expect close_in_steps(book, steps) == try_close(book, months_on(book, steps.sum()))
 }
 
 fn expect_merged(merged_book: Book, listed_book: Book) {

@@ -1,8 +1,11 @@
 // Short ways to write the inputs of a test.
+import json
 import time { YearMonth }
 import ./book { Asset, Book, Change, Component, Correction, Credit, Event, Posting, Removal }
 import ./calendar { Period, month_of, period_of }
+import ./closing { Closing }
 import ./depreciation
+import ./journal { Entry, Journal }
 import ./money { Amount, Money, SignedAmount }
 import ./policy { Policy, Reason }
 import ./refusal { Refusal }
@@ -100,3 +103,47 @@ pub fn catch_ups(reworked: Reworked) -> List<Money> {
 pub fn reasons(reworked: Reworked) -> List<Reason> { reworked.decisions.map(each => each.reason) }
 
 pub fn gains(reworked: Reworked) -> List<Money> { reworked.disposals.map(entry => entry.gain) }
+
+// Closing
+
+pub fn months_on(book: Book, count: Int) -> YearMonth {
+  book.closed_through.plus_months(count) else panic("stories end long before the calendar")
+}
+
+// Closes a book unless its postings may hide a total. The model checks when that is. Any other
+// refusal fails the test.
+pub fn try_close(book: Book, through: YearMonth) -> Closing? {
+  closing.close(book, through) catch Refusal { problem: :hidden_total, .. } { none }
+}
+
+// Tries to close so many months at each step, from the JSON of the last step's book, and joins the
+// journals.
+pub fn close_in_steps(book: Book, steps: [Int]) -> Closing? {
+  var next_book = book, entries = List<Entry>()
+  for months in steps {
+    closed = try try_close(next_book, months_on(next_book, months))
+    entries += closed.journal.entries
+    next_book = json.decode_strict<Book>(json.encode(closed.next_book))
+  }
+
+  journal = Journal { from: months_on(book, 1), through: months_on(book, steps.sum()), entries }
+  Closing { journal, next_book }
+}
+
+// Takes out each component's postings, followed by each replacement's.
+pub fn take_postings(edit book: Book) -> List<List<Posting>> {
+  var all = List<List<Posting>>()
+  for edit asset in book.assets {
+    for edit component in asset.components { all.push(replace(edit component.posted, [])) }
+  }
+
+  for edit event in book.events {
+    if edit event.change is :removal(removal) and edit removal.replacement is some(component) {
+      all.push(replace(edit component.posted, []))
+    }
+  }
+
+  all
+}
+
+pub fn all_postings(take book: Book) -> List<List<Posting>> { take_postings(edit book) }

@@ -1,12 +1,13 @@
 // Money has to land in the right year. These tests know nothing of how an entry is split. They hold
 // a book to one that never had its mistakes, that lists every posting, or that's closed at once.
 import time { YearMonth }
-import ./book { Book, Change, Correction, Posting }
-import ./closing { Closing }
-import ./helpers { and_then, first_component, is_accepted, recorded_rightly }
+import ./book { Book, Posting }
+import ./closing
+import ./helpers {
+  and_then, close_in_steps, first_component, is_accepted, recorded_rightly, true_cost, try_close,
+}
 import ./journal { Entry, LedgerAccount }
 import ./money { Money }
-import ./refusal { Refusal }
 import ./stories { Cents, Cost, Dated, Early, Figures, Gap, Layout, Months, Story, calendar_month }
 
 // A story's book with nothing posted, so that its journals have all of its depreciation. The
@@ -134,11 +135,7 @@ fn Story.with_true_start(self, start: Early, month: Early) -> List<Dated> {
 }
 
 fn and_true_cost(book: Book, month: Int, cost: Cost) -> Book {
-  and_then(book, "{calendar_month(month)}", :correction(Correction { cost: Money.units(cost) }))
-}
-
-fn try_close(book: Book, through: Int) -> Closing? {
-  closing.close(book, calendar_month(through)) catch Refusal { problem: :hidden_total, .. } { none }
+  and_then(book, "{calendar_month(month)}", true_cost(Money.units(cost)))
 }
 
 test "with one total in place of its postings, a book has the same journal or is refused" (
@@ -158,8 +155,8 @@ test "with one total in place of its postings, a book has the same journal or is
   edit posted = first_component(edit totaled).posted
   posted = [Posting { month: calendar_month(last), amount: posted.sum(posting => posting.amount) }]
 
-  if try_close(totaled, last + 1) is some(closed) {
-    expect closed.journal == try_close(listed, last + 1)?.journal
+  if try_close(totaled, calendar_month(last + 1)) is some(closed) {
+    expect closed.journal == try_close(listed, calendar_month(last + 1))?.journal
   }
 }
 
@@ -181,18 +178,8 @@ test "a start that's corrected on the way changes no journal or refusal of a clo
   book.policy.merge_postings = each(false, true)
   if not is_accepted(book) { return }
 
-  at_once = try_close(book, last)
-  var next = book, entries = List<Entry>()
-  for through in story.closed + 1..=last {
-    closed = try_close(next, through) else {
-      expect at_once is none
-      return
-    }
-
-    entries += closed.journal.entries
-    next = closed.next_book
-  }
-
-  expect at_once?.journal.entries == entries
-  expect book.policy.merge_postings or at_once?.next_book == next
+  at_once = try_close(book, calendar_month(last))
+  in_steps = close_in_steps(book, List.filled(last - story.closed, 1))
+  expect in_steps?.journal == at_once?.journal
+  expect book.policy.merge_postings or in_steps?.next_book == at_once?.next_book
 }
