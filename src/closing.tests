@@ -1,29 +1,14 @@
-import json
-import time
 import ./book { Change, Correction, Credit, Estimate, Removal }
 import ./helpers {
-  all_postings, and_then, credit, depot, first_component, is_accepted, month, one_year, postings,
-  replacement, sale, true_cost, true_life, true_start,
+  all_postings, and_then, closed, credit, depot, entries, first_component, is_accepted, marked,
+  month, one_year, posting, postings, replacement, sale, true_cost, true_life, true_start,
+  with_materiality, with_merging, with_year,
 }
 import ./money { Amount, SignedAmount, max_amount }
 import ./policy { Policy }
+import ./samples { example, four_years_wrong, life_too_long, sold_in, straight_line }
 import ./stories { Months }
 import ./terms { Life, Terms }
-
-// An entry on one line, with its credits as negative amounts.
-fn Entry.summary(self) -> Text {
-  lines = @lines.map(line => "{line.account.name} {line.amount().text().without_trailing_zeros()}")
-  cause = @event.map(id => " for {id}") else ""
-  "{@month} {@component} {@kind.name}{cause}: {lines.join(", ")}"
-}
-
-fn entries(book: Book, through: Str) -> List<Text> {
-  close(book, month(through)).journal.entries.map(entry => entry.summary())
-}
-
-const example_json: Str = embed "../examples/depot.json"
-
-fn example() -> Book { json.decode_strict<Book>(example_json) }
 
 // The journal
 
@@ -112,10 +97,6 @@ test "a replacement's cost comes when its removal is booked, whenever it starts"
 
 // The next book
 
-fn closed(book: Book, through: Str) -> Book { close(book, month(through)).next_book }
-
-fn posting(when: Str, amount: SignedAmount) -> Posting { Posting { month: month(when), amount } }
-
 test "the example's next book" {
   next = closed(example(), "2027-04")
   expect next.closed_through == month("2027-04")
@@ -163,31 +144,6 @@ test "the calendar's last month can be closed" {
 
 // Earlier years
 
-// One straight-line component, under the policy that the ticket's cases have.
-fn case(cost: Amount, start: Str, life_months: Life, posted: List<Posting>, through: Str) -> Book {
-  terms = Terms { cost, start: month(start), life_months, method: :straight_line }
-  Book {
-    ..depot(terms, posted),
-    closed_through: month(through),
-    policy: Policy { materiality: 100, supplier_credits: :future_only, year_starts: 1 },
-  }
-}
-
-fn with_year(take book: Book, year_starts: time.Month?) -> Book {
-  book.policy.year_starts = year_starts
-  book
-}
-
-fn with_materiality(take book: Book, materiality: Amount) -> Book {
-  book.policy.materiality = materiality
-  book
-}
-
-fn four_years_wrong() -> Book {
-  posted = [posting("2026-12", 48_000), posting("2027-03", 3000)]
-  and_then(case(120_000, "2023-01", 120, posted, "2027-03"), "2027-04", true_cost(150_000))
-}
-
 test "a catch-up's earlier part goes to retained earnings" {
   expect entries(four_years_wrong(), "2027-04") == [
     "2027-04 roof cost for E1: cost 30000, clearing -30000",
@@ -219,10 +175,6 @@ test "a part that went to retained earnings counts for the years before" {
   expect entries(and_then(four_years_wrong(), "2027-05", true_cost(144_000)), "2027-05")[3..] == may
 }
 
-fn life_too_long(posted: List<Posting>) -> Book {
-  and_then(case(12_000, "2024-01", 48, posted, "2027-06"), "2027-07", true_life(24))
-}
-
 test "the rest of a catch-up can have the other sign" {
   expect entries(life_too_long([posting("2026-12", 9000), posting("2027-06", 1500)]), "2027-07")
     == [
@@ -233,7 +185,8 @@ test "the rest of a catch-up can have the other sign" {
 
 test "an error that cancels out across years still moves money between them" {
   posted = [posting("2026-12", 90_000), posting("2027-06", 30_000)]
-  book = and_then(case(120_000, "2025-07", 24, posted, "2027-06"), "2027-07", true_life(12))
+  book =
+    and_then(straight_line(120_000, "2025-07", 24, posted, "2027-06"), "2027-07", true_life(12))
   expect entries(book, "2027-07")
     == ["2027-07 roof catch_up for E1: retained_earnings 30000, expense -30000"]
   expect entries(with_year(book, none), "2027-07") == []
@@ -247,7 +200,8 @@ test "an error that cancels out across years still moves money between them" {
 test "an error that's spread has an earlier part if it materially changes earlier years" {
   // The credit takes 110 off last year, but January was 60 short, so only 60 is left to spread.
   posted = [posting("2026-12", 5500), posting("2027-01", 440)]
-  var book = and_then(case(12_000, "2026-02", 24, posted, "2027-01"), "2027-02", credit(240))
+  var book =
+    and_then(straight_line(12_000, "2026-02", 24, posted, "2027-01"), "2027-02", credit(240))
   book.policy.supplier_credits = :correct_history
   expect entries(with_materiality(book, each(100, 110)), "2027-02")[1..] == [
     "2027-02 roof catch_up for E1: expense 110, retained_earnings -110",
@@ -259,7 +213,7 @@ test "an error that's spread has an earlier part if it materially changes earlie
 
 test "a late removal has an earlier part, though its charges were taken back by hand this year" {
   posted = [posting("2026-12", 6000), posting("2027-01", -1500)]
-  book = and_then(case(12_000, "2026-01", 24, posted, "2027-01"), "2026-10", sale(7500))
+  book = and_then(straight_line(12_000, "2026-01", 24, posted, "2027-01"), "2026-10", sale(7500))
   expect entries(book, "2027-02") == [
     "2027-02 roof catch_up for E1: expense 1500, retained_earnings -1500",
     "2027-02 roof disposal for E1: accumulated_depreciation 4500, clearing 7500, cost -12000",
@@ -267,7 +221,7 @@ test "a late removal has an earlier part, though its charges were taken back by 
 }
 
 fn one_year_posted() -> Book {
-  case(12_000, "2026-01", 24, [posting("2026-12", 6000)], "2026-12")
+  straight_line(12_000, "2026-01", 24, [posting("2026-12", 6000)], "2026-12")
 }
 
 test "the correction that's booked last stands, whatever its date" {
@@ -291,7 +245,7 @@ test "a credit still comes off a corrected cost, and only the correction reaches
 }
 
 test "each correction's change to earlier years is weighed by itself" {
-  used_up = case(12_000, "2026-01", 12, [posting("2026-12", 12_000)], "2027-01")
+  used_up = straight_line(12_000, "2026-01", 12, [posting("2026-12", 12_000)], "2027-01")
   halfway = and_then(used_up, "2027-02", true_cost(12_060))
   expect entries(and_then(halfway, "2027-02", true_cost(12_120)), "2027-02") == [
     "2027-02 roof cost for E1: cost 60, clearing -60",
@@ -307,7 +261,8 @@ test "each correction's change to earlier years is weighed by itself" {
 
 test "an immaterial earlier part stays in this year" {
   posted = [posting("2026-12", 100), posting("2027-06", 600)]
-  book = and_then(case(12_000, "2026-12", 120, posted, "2027-06"), "2027-07", true_cost(18_000))
+  book =
+    and_then(straight_line(12_000, "2026-12", 120, posted, "2027-06"), "2027-07", true_cost(18_000))
   expect entries(with_materiality(book, each(100, 50.01)), "2027-07")[1]
     == "2027-07 roof catch_up for E1: expense 350, accumulated_depreciation -350"
   expect entries(with_materiality(book, 50), "2027-07")[1]
@@ -316,7 +271,7 @@ test "an immaterial earlier part stays in this year" {
 }
 
 test "what a credit for the future takes back stays in its year, even after a correction" {
-  used_up = case(1200, "2025-01", 12, [posting("2025-12", 1200)], "2027-01")
+  used_up = straight_line(1200, "2025-01", 12, [posting("2025-12", 1200)], "2027-01")
   credited = and_then(used_up, "2027-02", credit(300))
   expect entries(credited, "2027-02")[1]
     == "2027-02 roof catch_up for E1: accumulated_depreciation 300, expense -300"
@@ -327,14 +282,14 @@ test "what a credit for the future takes back stays in its year, even after a co
 }
 
 test "a credit that's an error is caught up for earlier years" {
-  var book = case(1200, "2025-01", 12, [posting("2025-12", 1200)], "2027-01")
+  var book = straight_line(1200, "2025-01", 12, [posting("2025-12", 1200)], "2027-01")
   book.policy.supplier_credits = :correct_history
   expect entries(and_then(book, "2027-02", credit(300)), "2027-02")[1]
     == "2027-02 roof catch_up for E1: accumulated_depreciation 300, retained_earnings -300"
 }
 
 test "the calendar's first year has no years before it" {
-  expect entries(with_year(case(1200, "0000-01", 12, [], "0000-02"), 4), "0000-03")[0]
+  expect entries(with_year(straight_line(1200, "0000-01", 12, [], "0000-02"), 4), "0000-03")[0]
     == "0000-03 roof catch_up: expense 200, accumulated_depreciation -200"
 }
 
@@ -345,23 +300,18 @@ test "an earlier part that's too large to post is refused" {
     posting("2027-01", -max_amount)
   })
 
-  expect close(case(1200, "2026-01", 12, seesaw, "2027-01"), month("2027-02")) fails Refusal {
-    problem: :too_much_to_post,
-    ..,
-  }
+  expect close(
+    straight_line(1200, "2026-01", 12, seesaw, "2027-01"),
+    month("2027-02"),
+  ) fails Refusal { problem: :too_much_to_post, .. }
 
   // Here each part would fit, but not the running total between them.
   misdated = [posting("2026-12", 0), posting("2027-01", max_amount)]
-  book = case(max_amount, "2026-01", 20, misdated, "2027-01")
+  book = straight_line(max_amount, "2026-01", 20, misdated, "2027-01")
   expect close(book, month("2027-02")) fails Refusal { problem: :too_much_to_post, .. }
 }
 
 // Gains and losses of earlier years
-
-fn sold_in(when: Str, proceeds: Amount) -> Book {
-  posted = [posting("2026-12", 6000), posting("2027-02", 1000)]
-  and_then(case(12_000, "2026-01", 24, posted, "2027-02"), when, sale(proceeds))
-}
 
 test "last year's loss goes to retained earnings, but a credit for the future doesn't" {
   expect entries(and_then(sold_in("2026-10", 5000), "2027-04", credit(300)), "2027-04") == [
@@ -388,7 +338,7 @@ test "a replacement that's reported late has its own earlier part, for no event"
 }
 
 test "a sale before the recorded start is refused, unless the start's correction comes first" {
-  recorded = case(12_000, "2026-09", 24, [posting("2026-12", 2000)], "2026-12")
+  recorded = straight_line(12_000, "2026-09", 24, [posting("2026-12", 2000)], "2026-12")
   sold = and_then(recorded, "2026-06", sale(5000))
   expect close(and_then(sold, "2027-01", true_start("2025-09")), month("2027-01")) fails Refusal {
     subject: :event("E1"),
@@ -414,7 +364,7 @@ test "a credit for the future counts for the year that it's booked in, whatever 
 
 // A credit of 1,000 is booked in February, and then October's sale is reported.
 fn sold_late(proceeds: Amount) -> Book {
-  book = case(12_000, "2026-01", 24, [posting("2026-12", 6000)], "2026-12")
+  book = straight_line(12_000, "2026-01", 24, [posting("2026-12", 6000)], "2026-12")
   and_then(closed(and_then(book, "2027-02", credit(1000)), "2027-02"), "2026-10", sale(proceeds))
 }
 
@@ -465,7 +415,7 @@ test "an adjustment is weighed by itself, in the year of its own month" {
 
 // Sold in October for 5,000, with a credit in February and the true life found in March.
 fn corrected_after_sale(life: Life, posted: Amount, credited: Amount, truth: Life) -> Book {
-  book = case(12_000, "2025-01", life, [posting("2026-09", posted)], "2026-09")
+  book = straight_line(12_000, "2025-01", life, [posting("2026-09", posted)], "2026-09")
   sold = and_then(and_then(book, "2026-10", sale(5000)), "2027-02", credit(credited))
   and_then(sold, "2027-03", true_life(truth))
 }
@@ -501,7 +451,7 @@ test "a gain moves between years, though the revision has no adjustment" {
 }
 
 test "this year's credit leaves this year's profit if a corrected start makes it an error" {
-  var book = case(12_000, "2026-01", 24, [posting("2026-09", 4500)], "2026-09")
+  var book = straight_line(12_000, "2026-01", 24, [posting("2026-09", 4500)], "2026-09")
   book.policy.supplier_credits = :correct_within_months(13)
   book = and_then(and_then(book, "2026-10", sale(5000)), "2027-02", credit(1200))
   expect entries(and_then(book, "2027-03", true_start("2026-02")), "2027-03")[2..] == [
@@ -540,7 +490,7 @@ test "a posting of 0 for earlier years settles it" {
 }
 
 test "a total is no obstacle to a forecast, a credit for the future or a later year" {
-  total = case(12_000, "2024-01", 48, [posting("2027-06", 10_500)], "2027-06")
+  total = straight_line(12_000, "2024-01", 48, [posting("2027-06", 10_500)], "2027-06")
   expect entries(and_then(total, "2027-08", true_cost(24_000)), "2027-07").size == 1
   expect entries(and_then(total, "2027-07", credit(2000)), "2027-07")[1]
     == "2027-07 roof catch_up for E1: accumulated_depreciation 500, expense -500"
@@ -549,7 +499,8 @@ test "a total is no obstacle to a forecast, a credit for the future or a later y
 }
 
 test "a correction that changes nothing isn't refused, even under a materiality of 0" {
-  total = with_materiality(case(12_000, "2026-01", 24, [posting("2027-06", 9000)], "2027-06"), 0)
+  total =
+    with_materiality(straight_line(12_000, "2026-01", 24, [posting("2027-06", 9000)], "2027-06"), 0)
   expect entries(and_then(total, "2027-07", true_cost(12_000)), "2027-07")
     == ["2027-07 roof charge: expense 500, accumulated_depreciation -500"]
   expect close(and_then(total, "2027-07", true_cost(12_024)), month("2027-07")) fails Refusal {
@@ -560,7 +511,7 @@ test "a correction that changes nothing isn't refused, even under a materiality 
 
 // The start is recorded as 2027-01, and its corrections were booked in March.
 fn start_was_corrected(starts: [Str], posted: List<Posting>) -> Book {
-  var book = case(12_000, "2027-01", 24, posted, "2027-06")
+  var book = straight_line(12_000, "2027-01", 24, posted, "2027-06")
   for start in starts { book = and_then(book, "2027-03", true_start(start)) }
   for edit event in book.events { event.booked_in = event.month }
   and_then(book, "2027-07", true_cost(14_400))
@@ -591,8 +542,10 @@ test "after a corrected start, postings that are split or have a 0 aren't refuse
 }
 
 test "a start that a close corrects doesn't get the next close refused" {
-  recorded =
-    with_materiality(case(12_000, "2027-01", 120, [posting("2027-02", 200)], "2027-02"), 200)
+  recorded = with_materiality(
+    straight_line(12_000, "2027-01", 120, [posting("2027-02", 200)], "2027-02"),
+    200,
+  )
   var book =
     and_then(and_then(recorded, "2027-03", true_start("2026-12")), "2027-04", true_cost(48_000))
   book.policy.merge_postings = each(false, true)
@@ -610,7 +563,7 @@ test "a start that a close corrects doesn't get the next close refused" {
 // March moves the start back into last year, by too little to be caught up.
 fn start_moved_back() -> Book {
   posted = [posting("2027-01", 100), posting("2027-02", 100)]
-  recorded = with_materiality(case(12_000, "2027-01", 120, posted, "2027-02"), 200)
+  recorded = with_materiality(straight_line(12_000, "2027-01", 120, posted, "2027-02"), 200)
   and_then(recorded, "2027-03", true_start("2026-12"))
 }
 
@@ -636,13 +589,13 @@ test "the 0 is left out only if the start's own catch-up posts to earlier years"
 }
 
 test "a correction of the start that isn't booked yet doesn't say that a total may be hidden" {
-  book = case(1200, "2027-01", 12, [posting("2027-02", 200)], "2027-02")
+  book = straight_line(1200, "2027-01", 12, [posting("2027-02", 200)], "2027-02")
   expect entries(and_then(book, "2027-03", true_start("2026-11")), "2027-03")[0]
     == "2027-03 roof catch_up for E1: retained_earnings 200, accumulated_depreciation -200"
 }
 
 test "a component with no postings isn't refused, even after a close has given it some" {
-  book = and_then(case(1200, "2026-12", 25, [], "2026-12"), "2027-03", true_cost(12_000))
+  book = and_then(straight_line(1200, "2026-12", 25, [], "2026-12"), "2027-03", true_cost(12_000))
   expect entries(book, "2027-03") == [
     "2027-01 roof charge: expense 50, accumulated_depreciation -50",
     "2027-02 roof charge: expense 50, accumulated_depreciation -50",
@@ -663,7 +616,10 @@ test "a component with no postings isn't refused, even after a close has given i
 // A life of 60 months is estimated in September and booked, which leaves 7,384.60 for 48 months.
 fn after_september(when: Str, late: Estimate) -> Book {
   longer = Change.estimate(Estimate { life_months: 60 })
-  next = closed(and_then(case(12_000, "2026-01", 24, [], "2025-12"), "2026-09", longer), "2026-12")
+  next = closed(
+    and_then(straight_line(12_000, "2026-01", 24, [], "2025-12"), "2026-09", longer),
+    "2026-12",
+  )
   and_then(next, when, :estimate(late))
 }
 
@@ -696,23 +652,14 @@ test "what an old estimate overcharged is a difference in the postings" {
 
 // Merged postings
 
-fn merging(take book: Book) -> Book {
-  book.policy.merge_postings = true
-  book
-}
-
-fn marked(when: Str, amount: SignedAmount) -> Posting {
-  Posting { ..posting(when, amount), earlier_years: true }
-}
-
-fn merged(book: Book, through: Str) -> List<Posting> {
-  all_postings(closed(merging(book), through))[0]
+fn totals_after(book: Book, through: Str) -> List<Posting> {
+  all_postings(closed(with_merging(book), through))[0]
 }
 
 test "the example's postings are merged, at this close and the next" {
-  expect entries(merging(example()), "2027-04") == entries(example(), "2027-04")
+  expect entries(with_merging(example()), "2027-04") == entries(example(), "2027-04")
 
-  april = closed(merging(example()), "2027-04")
+  april = closed(with_merging(example()), "2027-04")
   expect april.policy.merge_postings
   expect all_postings(april)
     == [[posting("2027-03", 39_600)], [posting("2027-04", 6600)], [posting("2027-04", 1250)]]
@@ -726,18 +673,19 @@ test "without merging, each posting is listed" {
 
 test "a component that started this year has one total" {
   posted = [posting("2027-02", 500), posting("2027-03", 500), posting("2027-04", 500)]
-  book = and_then(case(12_000, "2027-02", 24, posted, "2027-04"), "2027-05", true_cost(9600))
-  expect entries(merging(book), "2027-06")[1..] == [
+  book =
+    and_then(straight_line(12_000, "2027-02", 24, posted, "2027-04"), "2027-05", true_cost(9600))
+  expect entries(with_merging(book), "2027-06")[1..] == [
     "2027-05 roof catch_up for E1: accumulated_depreciation 300, expense -300",
     "2027-05 roof charge: expense 400, accumulated_depreciation -400",
     "2027-06 roof charge: expense 400, accumulated_depreciation -400",
   ]
-  expect merged(book, "2027-06") == [posting("2027-06", 2000)]
+  expect totals_after(book, "2027-06") == [posting("2027-06", 2000)]
 }
 
 test "postings are merged in any order, even if nothing is charged, and none stay none" {
   posted = [posting("2025-12", 700), posting("2025-06", 600), posting("2025-09", -100)]
-  var book = merging(with_year(case(1200, "2025-01", 12, posted, "2026-12"), none))
+  var book = with_merging(with_year(straight_line(1200, "2025-01", 12, posted, "2026-12"), none))
   terms = Terms { ..one_year(), cost: 600, start: month("2027-06") }
   book.assets[0].components.push(Component { id: "lift", terms })
   expect entries(book, "2027-01") == []
@@ -746,26 +694,28 @@ test "postings are merged in any order, even if nothing is charged, and none sta
 
 test "earlier years have a total of their own, until the year is closed" {
   book = with_year(example(), 1)
-  expect merged(book, "2027-02") == [posting("2026-12", 38_400), posting("2027-02", 800)]
-  expect merged(book, each("2027-12", "2028-01", "9999-12")) == [posting("2027-03", 39_600)]
-  expect merged(four_years_wrong(), "2027-11")
+  expect totals_after(book, "2027-02") == [posting("2026-12", 38_400), posting("2027-02", 800)]
+  expect totals_after(book, each("2027-12", "2028-01", "9999-12")) == [posting("2027-03", 39_600)]
+  expect totals_after(four_years_wrong(), "2027-11")
     == [marked("2027-04", 60_000), posting("2027-11", 13_750)]
-  expect merged(four_years_wrong(), "2027-12") == [posting("2027-12", 75_000)]
+  expect totals_after(four_years_wrong(), "2027-12") == [posting("2027-12", 75_000)]
 }
 
 test "a catch-up is split by year in the same way after merging" {
-  april = closed(merging(four_years_wrong()), "2027-04")
+  april = closed(with_merging(four_years_wrong()), "2027-04")
   expect entries(and_then(april, "2027-05", true_cost(144_000)), "2027-05")[1]
     == "2027-05 roof catch_up for E2: "
       + "accumulated_depreciation 2600, retained_earnings -2400, expense -200"
 }
 
 test "a total of 0 is kept only to show that nothing is hidden" {
-  expect merged(sold_in("2026-10", 5000), "2027-03") == [marked("2027-03", 4500)]
-  expect merged(case(1200, "2027-01", 12, [posting("2026-12", 0)], "2026-12"), "2027-02")
-    == [posting("2027-02", 200)]
+  expect totals_after(sold_in("2026-10", 5000), "2027-03") == [marked("2027-03", 4500)]
+  expect totals_after(
+    straight_line(1200, "2027-01", 12, [posting("2026-12", 0)], "2026-12"),
+    "2027-02",
+  ) == [posting("2027-02", 200)]
 
-  february = closed(merging(case(1200, "2026-12", 25, [], "2026-12")), "2027-02")
+  february = closed(with_merging(straight_line(1200, "2026-12", 25, [], "2026-12")), "2027-02")
   expect all_postings(february) == [[marked("2027-01", 0), posting("2027-02", 100)]]
   expect entries(and_then(february, "2027-03", true_cost(12_000)), "2027-03")[1]
     == "2027-03 roof catch_up for E1: "
@@ -774,12 +724,15 @@ test "a total of 0 is kept only to show that nothing is hidden" {
 
 test "postings that cancel out still leave a total" {
   posted = [posting("2027-02", 100), posting("2027-01", -100)]
-  expect merged(case(0, "2026-01", 12, posted, "2027-02"), "2027-03") == [posting("2027-02", 0)]
+  expect totals_after(straight_line(0, "2026-01", 12, posted, "2027-02"), "2027-03")
+    == [posting("2027-02", 0)]
 }
 
 test "a total that may hide earlier years still may after merging" {
-  july =
-    closed(merging(case(12_000, "2024-01", 48, [posting("2027-06", 10_500)], "2027-06")), "2027-07")
+  july = closed(
+    with_merging(straight_line(12_000, "2024-01", 48, [posting("2027-06", 10_500)], "2027-06")),
+    "2027-07",
+  )
   expect all_postings(july) == [[posting("2027-07", 10_750)]]
   expect close(and_then(july, "2027-08", true_cost(24_000)), month("2027-08")) fails Refusal {
     problem: :hidden_total,
@@ -790,13 +743,13 @@ test "a total that may hide earlier years still may after merging" {
 test "a total that's more than the largest amount is written in parts" {
   most = posting("2026-12", max_amount)
   posted = [most, posting("2027-01", -20), posting("2026-11", 5), posting("2027-01", 15)]
-  book = case(max_amount, "2026-01", 12, posted, "2027-01")
-  expect merged(book, "2027-02") == [most, posting("2027-01", -5), posting("2026-12", 5)]
-  expect merged(book, "2027-12") == [posting("2027-01", max_amount)]
+  book = straight_line(max_amount, "2026-01", 12, posted, "2027-01")
+  expect totals_after(book, "2027-02") == [most, posting("2027-01", -5), posting("2026-12", 5)]
+  expect totals_after(book, "2027-12") == [posting("2027-01", max_amount)]
 
   // Here neither total fits in 64 bits.
   seesaw = List.filled(100, [most, posting("2027-01", -max_amount)]).flat_map(pair => pair)
-  expect merged(case(0, "2026-01", 12, seesaw, "2027-01"), "2027-02") == seesaw
+  expect totals_after(straight_line(0, "2026-01", 12, seesaw, "2027-01"), "2027-02") == seesaw
 }
 
 // Extreme figures
@@ -846,13 +799,14 @@ test "postings of any size merge to a usable book that closes as the listed one 
     posted.push(posting("2027-01", if is_halved { -amount.div(2, :down) } else { -amount }))
   }
 
-  book = with_materiality(case(cost, "2026-01", 24, posted, "2027-01"), each(100, max_amount))
+  book =
+    with_materiality(straight_line(cost, "2026-01", 24, posted, "2027-01"), each(100, max_amount))
   for through in ["2027-02", "2027-12"] {
     listed = close_unless_refused(book, through)
-    expect close_unless_refused(merging(book), through)?.journal == listed?.journal
+    expect close_unless_refused(with_merging(book), through)?.journal == listed?.journal
   }
 
-  february = close_unless_refused(merging(book), "2027-02")?.next_book else return
+  february = close_unless_refused(with_merging(book), "2027-02")?.next_book else return
   expect depreciation.revise(february) == depreciation.revise(closed(book, "2027-02"))
   expect close_unless_refused(and_then(february, "2027-03", true_cost(0)), "2027-03")?.journal
     == close_unless_refused(

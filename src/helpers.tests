@@ -1,4 +1,4 @@
-// Short ways to write the inputs of a test.
+// Short ways to write the inputs of a test, and to read its answers.
 import json
 import time { YearMonth }
 import ./book { Asset, Book, Change, Component, Correction, Credit, Event, Posting, Removal }
@@ -16,9 +16,20 @@ pub fn month(text: Str) -> YearMonth { YearMonth.read(text) else panic("that isn
 
 pub fn period(text: Str) -> Period { period_of(month(text)) }
 
+// Books and events
+
 // These charge 100.00 a month, from January to December 2026.
 pub fn one_year() -> Terms {
   Terms { cost: 1200, start: month("2026-01"), life_months: 12, method: :straight_line }
+}
+
+pub fn posting(when: Str, amount: SignedAmount) -> Posting {
+  Posting { month: month(when), amount }
+}
+
+// A posting that counts for the years before its month's.
+pub fn marked(when: Str, amount: SignedAmount) -> Posting {
+  Posting { ..posting(when, amount), earlier_years: true }
 }
 
 // The same charge in each of the first months of 2026.
@@ -33,6 +44,21 @@ pub fn depot(terms: Terms = one_year(), posted: List<Posting> = postings(6, 100)
     policy: Policy { materiality: 50, supplier_credits: :correct_within_months(8) },
     assets: [Asset { id: "depot", components: [Component { id: "roof", terms, posted }] }],
   }
+}
+
+pub fn with_year(take book: Book, year_starts: time.Month?) -> Book {
+  book.policy.year_starts = year_starts
+  book
+}
+
+pub fn with_materiality(take book: Book, materiality: Amount) -> Book {
+  book.policy.materiality = materiality
+  book
+}
+
+pub fn with_merging(take book: Book) -> Book {
+  book.policy.merge_postings = true
+  book
 }
 
 // The component that most tests are about, to read or to edit.
@@ -87,6 +113,8 @@ pub fn recorded_rightly(take book: Book) -> Book {
   Book { ..book, events: kept, policy: Policy { ..book.policy, materiality: 0 } }
 }
 
+// Revising
+
 pub fn is_accepted(book: Book) -> Bool {
   _ = depreciation.revise(book) catch Refusal(_) { return false }
   true
@@ -105,6 +133,20 @@ pub fn reasons(reworked: Reworked) -> List<Reason> { reworked.decisions.map(each
 pub fn gains(reworked: Reworked) -> List<Money> { reworked.disposals.map(entry => entry.gain) }
 
 // Closing
+
+// An entry on one line, with its credits as negative amounts.
+fn Entry.summary(self) -> Text {
+  lines = @lines.map(line => "{line.account.name} {line.amount().text().without_trailing_zeros()}")
+  cause = @event.map(id => " for {id}") else ""
+  "{@month} {@component} {@kind.name}{cause}: {lines.join(", ")}"
+}
+
+pub fn entries(book: Book, through: Str) -> List<Text> {
+  closing.close(book, month(through)).journal.entries.map(entry => entry.summary())
+}
+
+// The next book.
+pub fn closed(book: Book, through: Str) -> Book { closing.close(book, month(through)).next_book }
 
 pub fn months_on(book: Book, count: Int) -> YearMonth {
   book.closed_through.plus_months(count) else panic("stories end long before the calendar")
