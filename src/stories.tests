@@ -5,7 +5,7 @@ import ./book {
   Asset, Book, Change, Component, Correction, Credit, Estimate, Event, Posting, Removal,
 }
 import ./closing
-import ./helpers { is_accepted }
+import ./helpers { first_component, is_accepted }
 import ./journal { Entry }
 import ./money { Money }
 import ./policy { CreditRule, Policy }
@@ -137,6 +137,16 @@ pub fn Story.book(self, timeline: [Dated]) -> Book {
       change: timeline[index].happening.change(),
     }),
   }
+}
+
+// A story's book with nothing posted, so that its journals have all of its depreciation. The
+// materiality is nil, or small beside the amounts.
+pub fn Story.new_book(self, timeline: [Dated], year_starts: time.Month, is_exact: Bool) -> Book {
+  var book =
+    Story { ..self, materiality: if is_exact { 0 } else { @materiality / 100 } }.book(timeline)
+  first_component(edit book).posted = []
+  book.policy.year_starts = year_starts
+  book
 }
 
 // The ways that a component's one posting can be written instead.

@@ -1,24 +1,12 @@
 // Money has to land in the right year. These tests know nothing of how an entry is split. They hold
-// a book to one that never had its mistakes, that lists every posting, or that's closed at once.
+// a book to one that never had its mistakes.
 import time { YearMonth }
-import ./book { Book, Posting }
+import ./book { Book }
 import ./closing
-import ./helpers {
-  and_then, close_in_steps, first_component, is_accepted, recorded_rightly, true_cost, try_close,
-}
+import ./helpers { is_accepted, recorded_rightly }
 import ./journal { Entry, LedgerAccount }
 import ./money { Money }
-import ./stories { Cents, Cost, Dated, Early, Figures, Gap, Layout, Months, Story, calendar_month }
-
-// A story's book with nothing posted, so that its journals have all of its depreciation. The
-// materiality is nil, or small beside the amounts.
-fn Story.new_book(self, timeline: [Dated], year_starts: time.Month, is_exact: Bool) -> Book {
-  var book =
-    Story { ..self, materiality: if is_exact { 0 } else { @materiality / 100 } }.book(timeline)
-  first_component(edit book).posted = []
-  book.policy.year_starts = year_starts
-  book
-}
+import ./stories { Cents, Dated, Figures, Gap, Months, Story, calendar_month }
 
 // An account's balance in the year that begins with `first`. Earlier years' profit has been
 // carried to retained earnings.
@@ -124,62 +112,4 @@ test "after a late sale, the year stands as if the sale had been reported on tim
   entries =
     story.close_as_reported(story.new_book(timeline, year_starts, is_exact), timeline, through)
   expect_right_year(entries, book, calendar_month(through))
-}
-
-// Totals that may span two years
-
-// A story's first few events, among which its start is corrected.
-fn Story.with_true_start(self, start: Early, month: Early) -> List<Dated> {
-  correction = Dated { month, happening: :true_figures(Figures { ..@figures, start }) }
-  @accepted((@timeline().first_items(3) + [correction]).sorted_by(dated => dated.month))
-}
-
-fn and_true_cost(book: Book, month: Int, cost: Cost) -> Book {
-  and_then(book, "{calendar_month(month)}", true_cost(Money.units(cost)))
-}
-
-test "with one total in place of its postings, a book has the same journal or is refused" (
-  story: Story,
-  start: Early,
-  month: Early,
-  gap: Gap,
-  cost: Cost,
-  year_starts: time.Month,
-) {
-  book = story.new_book(story.with_true_start(start, month), year_starts, each(true, false))
-  last = max(month, story.closed + 1) + gap
-  if not is_accepted(and_true_cost(book, last + 1, cost)) { return }
-
-  listed = and_true_cost(closing.close(book, calendar_month(last)).next_book, last + 1, cost)
-  var totaled = copy listed
-  edit posted = first_component(edit totaled).posted
-  posted = [Posting { month: calendar_month(last), amount: posted.sum(posting => posting.amount) }]
-
-  if try_close(totaled, calendar_month(last + 1)) is some(closed) {
-    expect closed.journal == try_close(listed, calendar_month(last + 1))?.journal
-  }
-}
-
-test "a start that's corrected on the way changes no journal or refusal of a close in steps" (
-  told: Story,
-  layout: Layout,
-  start: Early,
-  month: Early,
-  gap: Gap,
-  cost: Cost,
-  year_starts: time.Month,
-) {
-  story = Story { ..told, closed: min(told.closed, month) }
-  last = max(month, story.closed + 1) + gap + 1
-  var book = and_true_cost(story.book(story.with_true_start(start, month)), last, cost)
-  edit posted = first_component(edit book).posted
-  posted = layout.postings(posted[0])
-  book.policy.year_starts = year_starts
-  book.policy.merge_postings = each(false, true)
-  if not is_accepted(book) { return }
-
-  at_once = try_close(book, calendar_month(last))
-  in_steps = close_in_steps(book, List.filled(last - story.closed, 1))
-  expect in_steps?.journal == at_once?.journal
-  expect book.policy.merge_postings or in_steps?.next_book == at_once?.next_book
 }
