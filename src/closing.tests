@@ -219,30 +219,6 @@ test "a late removal has an earlier part, though its charges were taken back by 
   ]
 }
 
-fn one_year_posted() -> Book {
-  straight_line(12_000, "2026-01", 24, [posting("2026-12", 6000)], "2026-12")
-}
-
-test "the correction that's booked last stands, whatever its date" {
-  january = closed(and_then(one_year_posted(), "2027-01", true_cost(14_400)), "2027-01")
-  expect entries(and_then(january, "2026-11", true_cost(13_200)), "2027-02") == [
-    "2027-02 roof cost for E2: clearing 1200, cost -1200",
-    "2027-02 roof catch_up for E2: "
-      + "accumulated_depreciation 650, retained_earnings -600, expense -50",
-    "2027-02 roof charge: expense 550, accumulated_depreciation -550",
-  ]
-}
-
-test "a credit still comes off a corrected cost, and only the correction reaches earlier years" {
-  credited = and_then(one_year_posted(), "2027-01", credit(3000))
-  expect entries(and_then(credited, "2027-01", true_cost(9000)), "2027-01") == [
-    "2027-01 roof cost for E1: clearing 3000, cost -3000",
-    "2027-01 roof cost for E2: clearing 3000, cost -3000",
-    "2027-01 roof catch_up for E2: accumulated_depreciation 1500, retained_earnings -1500",
-    "2027-01 roof charge: expense 125, accumulated_depreciation -125",
-  ]
-}
-
 test "each correction's change to earlier years is weighed by itself" {
   used_up = straight_line(12_000, "2026-01", 12, [posting("2026-12", 12_000)], "2027-01")
   halfway = and_then(used_up, "2027-02", true_cost(12_060))
@@ -334,22 +310,6 @@ test "a replacement that's reported late has its own earlier part, for no event"
       "2027-03 new roof catch_up: retained_earnings 3000, expense 2000, accumulated_depreciation -5000",
       "2027-03 new roof charge: expense 1000, accumulated_depreciation -1000",
     ]
-}
-
-test "a sale before the recorded start is refused, unless the start's correction comes first" {
-  recorded = straight_line(12_000, "2026-09", 24, [posting("2026-12", 2000)], "2026-12")
-  sold = and_then(recorded, "2026-06", sale(5000))
-  expect close(and_then(sold, "2027-01", true_start("2025-09")), month("2027-01")) fails Refusal {
-    subject: :event("E1"),
-    problem: :removed_before_start,
-  }
-
-  expect entries(and_then(sold, "2026-05", true_start("2025-09")), "2027-01") == [
-    "2027-01 roof catch_up for E1: accumulated_depreciation 2000, retained_earnings -2000",
-    "2027-01 roof catch_up for E2: retained_earnings 4500, accumulated_depreciation -4500",
-    "2027-01 roof disposal for E1: "
-      + "accumulated_depreciation 4500, clearing 5000, retained_earnings 2500, cost -12000",
-  ]
 }
 
 test "a credit for the future counts for the year that it's booked in, whatever its date" {
@@ -458,45 +418,6 @@ test "this year's credit leaves this year's profit if a corrected start makes it
     "2027-03 roof catch_up for E3: accumulated_depreciation 900, retained_earnings -900",
     "2027-03 roof disposal for E3: "
       + "gain_or_loss 1200, accumulated_depreciation -900, retained_earnings -300",
-  ]
-}
-
-// Estimates that are reported late
-
-// A life of 60 months is estimated in September and booked, which leaves 7,384.60 for 48 months.
-fn after_september(when: Str, late: Estimate) -> Book {
-  longer = Change.estimate(Estimate { life_months: 60 })
-  next = closed(
-    and_then(straight_line(12_000, "2026-01", 24, [], "2025-12"), "2026-09", longer),
-    "2026-12",
-  )
-  and_then(next, when, :estimate(late))
-}
-
-fn january_charge(amount: Str) -> List<Text> {
-  ["2027-01 roof charge: expense {amount}, accumulated_depreciation -{amount}"]
-}
-
-test "an old estimate that's reported late gives only the figures that no newer one does" {
-  expect entries(after_september("2026-03", Estimate { life_months: 12 }), "2027-01")
-    == january_charge("153.85")
-  expect entries(after_september("2026-03", Estimate { life_months: 12, salvage: 1000 }), "2027-01")
-    == january_charge("133.01")
-}
-
-test "of two estimates with the same date, the one that's booked last stands" {
-  expect entries(after_september("2026-09", Estimate { life_months: 36 }), "2027-01")
-    == january_charge("307.69")
-}
-
-test "what an old estimate overcharged is a difference in the postings" {
-  var book = after_september("2026-03", Estimate { life_months: 12 })
-  book.closed_through = month("2027-01")
-  book.events[1].booked_in = month("2027-01")
-  first_component(edit book).posted.push(posting("2027-01", 7384.60))
-  expect entries(book, "2027-02") == [
-    "2027-02 roof catch_up: accumulated_depreciation 7230.75, expense -7230.75",
-    "2027-02 roof charge: expense 153.85, accumulated_depreciation -153.85",
   ]
 }
 

@@ -1,10 +1,12 @@
 import ./helpers {
-  and_then, catch_ups, charges, credit, depot, gains, month, one_year, postings, reasons,
-  replacement, roof, sale, true_cost, true_life, true_start,
+  and_then, catch_ups, charges, closed, credit, depot, entries, first_component, gains, month,
+  one_year, posting, postings, reasons, replacement, roof, sale, true_cost, true_life, true_start,
 }
 import ./book { Change, Component, Correction, Credit, Estimate, Posting, Removal }
+import ./closing
 import ./money { Amount, SignedAmount, max_amount }
 import ./revision { CatchUp, Disposal, Row }
+import ./samples { straight_line }
 import ./terms { Life, Terms }
 
 // Schedules
@@ -275,6 +277,20 @@ test "a material correction is caught up in full, even past a later salvage esti
   expect catch_ups(reworked) == [200] and reworked.final_book_value == 300
 }
 
+fn one_year_posted() -> Book {
+  straight_line(12_000, "2026-01", 24, [posting("2026-12", 6000)], "2026-12")
+}
+
+test "the correction that's booked last stands, whatever its date" {
+  january = closed(and_then(one_year_posted(), "2027-01", true_cost(14_400)), "2027-01")
+  expect entries(and_then(january, "2026-11", true_cost(13_200)), "2027-02") == [
+    "2027-02 roof cost for E2: clearing 1200, cost -1200",
+    "2027-02 roof catch_up for E2: "
+      + "accumulated_depreciation 650, retained_earnings -600, expense -50",
+    "2027-02 roof charge: expense 550, accumulated_depreciation -550",
+  ]
+}
+
 test "a cost can't be corrected to less than the salvage value" {
   expect revise(
     and_then(and_then(depot(), "2026-07", new_salvage(300)), "2026-08", true_cost(299))
@@ -345,6 +361,16 @@ test "a correction that leaves no room for an earlier credit doesn't pass the sa
   reworked = roof(and_then(and_then(depot(), "2026-11", credit(200)), "2026-12", true_cost(600)))
   expect catch_ups(reworked) == [-600]
   expect reworked.terms.cost == 400 and reworked.final_book_value == 0
+}
+
+test "a credit still comes off a corrected cost, and only the correction reaches earlier years" {
+  credited = and_then(one_year_posted(), "2027-01", credit(3000))
+  expect entries(and_then(credited, "2027-01", true_cost(9000)), "2027-01") == [
+    "2027-01 roof cost for E1: clearing 3000, cost -3000",
+    "2027-01 roof cost for E2: clearing 3000, cost -3000",
+    "2027-01 roof catch_up for E2: accumulated_depreciation 1500, retained_earnings -1500",
+    "2027-01 roof charge: expense 125, accumulated_depreciation -125",
+  ]
 }
 
 test "credits can't be more than the cost, or leave less than the salvage value" {
@@ -456,6 +482,22 @@ test "a start can't be corrected to after the removal" {
   }
 }
 
+test "a sale before the recorded start is refused, unless the start's correction comes first" {
+  recorded = straight_line(12_000, "2026-09", 24, [posting("2026-12", 2000)], "2026-12")
+  sold = and_then(recorded, "2026-06", sale(5000))
+  expect closing.close(
+    and_then(sold, "2027-01", true_start("2025-09")),
+    month("2027-01"),
+  ) fails Refusal { subject: :event("E1"), problem: :removed_before_start }
+
+  expect entries(and_then(sold, "2026-05", true_start("2025-09")), "2027-01") == [
+    "2027-01 roof catch_up for E1: accumulated_depreciation 2000, retained_earnings -2000",
+    "2027-01 roof catch_up for E2: retained_earnings 4500, accumulated_depreciation -4500",
+    "2027-01 roof disposal for E1: "
+      + "accumulated_depreciation 4500, clearing 5000, retained_earnings 2500, cost -12000",
+  ]
+}
+
 // Replacements
 
 test "a replacement starts its own schedule, and the rest of the asset continues" {
@@ -511,21 +553,6 @@ test "a booked estimate explains the postings, and a later correction respects i
   expect catch_ups(roof(and_then(book, "2026-07", true_cost(2400)))) == [450]
 }
 
-test "a salvage value that a newer one overrides gets its decision, and does nothing else" {
-  // Either would strand the small overcharge if it stood, and the second is above the cost.
-  book = booked(depot(posted: postings(6, 105)), "2026-06", new_salvage(0))
-  reworked = roof(and_then(book, "2026-05", new_salvage(each(900, 5000))))
-  expect reasons(reworked) == [:immaterial_error, :changed_estimate]
-  expect reworked.catch_ups.is_empty() and charges(reworked) == [95; 6]
-}
-
-test "an old method that's reported late doesn't override a newer one" {
-  book = booked(depot(), "2026-06", :estimate(Estimate { method: :straight_line }))
-  late = Change.estimate(Estimate { method: :double_declining, life_months: 18 })
-  reworked = roof(and_then(book, "2026-05", late))
-  expect reworked.terms.method == :straight_line and charges(reworked) == [50; 12]
-}
-
 test "once the life is over, a small error is caught up only as far as the salvage value" {
   book = Book { ..depot(posted: postings(6, 95)), closed_through: month("2026-12") }
   reworked = roof(booked(book, "2026-07", new_salvage(610)))
@@ -555,4 +582,58 @@ test "an event is booked in a closed month, and not before it happened" {
   var book = booked(depot(), "2026-04", sale(0))
   book.events[0].month = month("2026-05")
   expect revise(book) fails Refusal { subject: :event("E1"), problem: :booked_too_early }
+}
+
+// Estimates that are reported late
+
+// A life of 60 months is estimated in September and booked, which leaves 7,384.60 for 48 months.
+fn after_september(when: Str, late: Estimate) -> Book {
+  longer = Change.estimate(Estimate { life_months: 60 })
+  next = closed(
+    and_then(straight_line(12_000, "2026-01", 24, [], "2025-12"), "2026-09", longer),
+    "2026-12",
+  )
+  and_then(next, when, :estimate(late))
+}
+
+fn january_charge(amount: Str) -> List<Text> {
+  ["2027-01 roof charge: expense {amount}, accumulated_depreciation -{amount}"]
+}
+
+test "an old estimate that's reported late gives only the figures that no newer one does" {
+  expect entries(after_september("2026-03", Estimate { life_months: 12 }), "2027-01")
+    == january_charge("153.85")
+  expect entries(after_september("2026-03", Estimate { life_months: 12, salvage: 1000 }), "2027-01")
+    == january_charge("133.01")
+}
+
+test "of two estimates with the same date, the one that's booked last stands" {
+  expect entries(after_september("2026-09", Estimate { life_months: 36 }), "2027-01")
+    == january_charge("307.69")
+}
+
+test "what an old estimate overcharged is a difference in the postings" {
+  var book = after_september("2026-03", Estimate { life_months: 12 })
+  book.closed_through = month("2027-01")
+  book.events[1].booked_in = month("2027-01")
+  first_component(edit book).posted.push(posting("2027-01", 7384.60))
+  expect entries(book, "2027-02") == [
+    "2027-02 roof catch_up: accumulated_depreciation 7230.75, expense -7230.75",
+    "2027-02 roof charge: expense 153.85, accumulated_depreciation -153.85",
+  ]
+}
+
+test "a salvage value that a newer one overrides gets its decision, and does nothing else" {
+  // Either would strand the small overcharge if it stood, and the second is above the cost.
+  book = booked(depot(posted: postings(6, 105)), "2026-06", new_salvage(0))
+  reworked = roof(and_then(book, "2026-05", new_salvage(each(900, 5000))))
+  expect reasons(reworked) == [:immaterial_error, :changed_estimate]
+  expect reworked.catch_ups.is_empty() and charges(reworked) == [95; 6]
+}
+
+test "an old method that's reported late doesn't override a newer one" {
+  book = booked(depot(), "2026-06", :estimate(Estimate { method: :straight_line }))
+  late = Change.estimate(Estimate { method: :double_declining, life_months: 18 })
+  reworked = roof(and_then(book, "2026-05", late))
+  expect reworked.terms.method == :straight_line and charges(reworked) == [50; 12]
 }
