@@ -2,7 +2,7 @@ import ./helpers {
   and_then, catch_ups, charges, closed, credit, depot, entries, first_component, gains, month,
   one_year, posting, postings, reasons, replacement, roof, sale, true_cost, true_life, true_start,
 }
-import ./book { Change, Component, Correction, Credit, Estimate, Posting, Removal }
+import ./book { Change, Component, Correction, Estimate, Posting, Removal }
 import ./closing
 import ./money { Amount, SignedAmount, max_amount }
 import ./revision { CatchUp, Disposal, Row }

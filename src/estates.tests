@@ -1,7 +1,7 @@
 // Generated books of several assets, components and replacements. Each component has a story of its
 // own, and has to come out just as it does in a book by itself, which is what the model checks.
 import time
-import ./book { Asset, Book, Change, Component, Event, Posting }
+import ./book { Asset, Book, Component, Event }
 import ./calendar { period_of }
 import ./closing
 import ./depreciation
@@ -9,7 +9,7 @@ import ./helpers { close_in_steps, first_component, months_on, roof, take_postin
 import ./journal { Entry, LedgerAccount }
 import ./money { Money }
 import ./revision { Reworked }
-import ./stories { Cents, Dated, Figures, Layout, Months, Story }
+import ./stories { Dated, Figures, Layout, Months, Story }
 
 type Site = depot | shop | yard
 
