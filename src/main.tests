@@ -96,6 +96,23 @@ test "the example's journal, with each account's total for each month" with scen
   })
 }
 
+const readme: Str = embed "../README.md"
+const readme_book: Str = embed "../examples/van.json"
+
+test "the close in README.md runs as it's shown" with scenarios {
+  blocks = readme.split_text("```").list()
+  shown = blocks.filter_map(block => block.strip_prefix("json\n") else block.strip_prefix("text\n"))
+  [book, january, next_book, events, february] = shown else panic("it should show five things")
+
+  expect book == readme_book
+  with_tool(() => {
+    expect run_command("- --close 2027-01", input: book).stdout == january
+    expect run_command("- --close 2027-01 --format book", input: book).stdout == next_book
+    expect run_command("- --close 2027-02", input: next_book.replace(`"events": []`, events)).stdout
+      == february
+  })
+}
+
 test "a close can print its journal as JSON, or a next book that can be read again" with scenarios {
   book = depot.replace(`"materiality"`, `"year_starts": 1, "materiality"`)
   closed = closing.close(json.decode<Book>(book), month("2027-04"))
