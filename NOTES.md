@@ -78,13 +78,13 @@ None.
 ### Refusals
 - The whole book is refused for an id that's unknown or used twice, credits above the cost, a posting
   or a `booked_in` in a month that isn't closed, a `booked_in` before its event, a start that's
-  corrected to after the removal, or an estimate or a removal after a removal. The command also refuses
-  a field that it doesn't know.
-- So is a salvage value above the cost, in the corrected terms by themselves or with the credits and
-  the latest estimates. Even a full refund after a removal is refused until the salvage value is
-  corrected. But the cost may be under a salvage value that an estimate has since replaced, and nothing
-  is then due for the months that had that value. A corrected cost still can't be under the first
-  salvage value, unless that's corrected with it.
+  corrected to after the removal, an estimate or a removal after a removal, or a life that runs past
+  the calendar. The command also refuses a field that it doesn't know.
+- A book is refused if the salvage value is above the cost, in the corrected terms by themselves or
+  with the credits and the latest estimates. So even a full refund after a removal is refused, until
+  the salvage value is corrected. But the cost may be under a salvage value that an estimate has since
+  replaced, and nothing is then due for the months that had that value. A corrected cost still can't
+  be under the first salvage value, unless that's corrected with it.
 - A close is refused if one of its postings, or a component's running total of them, would be more
   than the largest amount, since the next book couldn't be used. That's so with merging on too.
 - The calendar's last month can be closed, though the next book then has no open month to revise.
